@@ -22,4 +22,18 @@ pub fn Node.all_keys(self) -> List<Int> {
   keys
 }
 
+// Calls `visit` with the route to each box and its keys, parents first.
+pub fn Node.each_box(self, visit: fn([Int], [Int]), route: [Int] = []) {
+  visit(route, @keys)
+  for gap, child in @children { child.each_box(visit, route + [gap]) }
+}
+
+// The boxes of this tree whose keys don't make up a box of `other`.
+pub fn Node.boxes_not_in(self, other: Node) -> List<Route> {
+  var known = Set<List<Int>>(), routes = List<Route>()
+  other.each_box((_, keys) => { _ = known.add(copy keys) })
+  @each_box((route, keys) => if not known.has(keys) { routes.push(copy route) })
+  routes
+}
+
 pub fn box_text(keys: [Int]) -> Text { "[{keys.map(key => "{key}").join(" ")}]" }

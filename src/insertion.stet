@@ -1,0 +1,128 @@
+// Inserts a key by the course's rules, making the same choices as a student's drawing wherever
+// those are allowed. So a drawing is a correct insertion exactly when it equals the result, and
+// there's no need to list every allowed tree, whose number grows exponentially with the height.
+import ./course { Course }
+import ./tree { Node }
+
+// A box that was split, and the position of the key that moved up.
+pub data Split { keys: List<Int>, cut: Int }
+
+pub data Insertion { tree: Node, splits: List<Split> }
+
+// How far above the leaves each key was drawn.
+type Heights = Map<Int, Int>
+
+// `before` has to be a B-tree that doesn't have `key`. `drawn` may be any tree at all.
+pub fn closest_to(drawn: Node, before: Node, key: Int, course: Course) -> Insertion {
+  var heights = Heights()
+  _ = record_heights(drawn, edit heights)
+  match course.timing {
+    :overflow => split_on_overflow(before, key, course, heights)
+    :early => split_early(before, key, course, heights)
+    :either => {
+      late = split_on_overflow(before, key, course, heights)
+      early = split_early(before, key, course, heights)
+      is_early_closer = drawn.boxes_not_in(early.tree).size < drawn.boxes_not_in(late.tree).size
+      if early.tree == drawn or is_early_closer { early } else { late }
+    }
+  }
+}
+
+// Returns the height of `node`.
+fn record_heights(node: Node, edit heights: Heights) -> Int {
+  var height = 0
+  for child in node.children {
+    height = max(height, record_heights(child, edit heights) + 1)
+  }
+
+  for key in node.keys { heights[key] = height }
+  height
+}
+
+// An insertion splits at most one box on each level, and only the key that moves up leaves that
+// level. So the student's choice is the one that they drew higher up.
+fn choose_cut(node: Node, course: Course, heights: Heights) -> Int {
+  cuts = course.cuts(node.keys.size)
+  height = node.height()
+  for cut in cuts.first..=cuts.last {
+    if heights.get(node.keys[cut]) is some(drawn_height) and drawn_height > height { return cut }
+  }
+
+  (cuts.first + cuts.last) / 2
+}
+
+fn split_on_overflow(before: Node, key: Int, course: Course, heights: Heights) -> Insertion {
+  var root = before, splits = List<Split>()
+  insert_then_split(edit root, key, course, heights, edit splits)
+  if root.keys.size > course.max_keys { root = split(root, course, heights, edit splits) }
+  Insertion { tree: root, splits }
+}
+
+// This may leave `node` itself with one key too many.
+fn insert_then_split(
+  edit node: Node,
+  key: Int,
+  course: Course,
+  heights: Heights,
+  edit splits: List<Split>,
+) {
+  gap = gap_for(node.keys, key)
+  if node.is_leaf() { return node.keys.insert(gap, key) }
+
+  insert_then_split(edit node.children[gap], key, course, heights, edit splits)
+  if node.children[gap].keys.size > course.max_keys {
+    split_child(edit node, gap, course, heights, edit splits)
+  }
+}
+
+fn split_early(before: Node, key: Int, course: Course, heights: Heights) -> Insertion {
+  var root = before, splits = List<Split>()
+  if root.keys.size == course.max_keys { root = split(root, course, heights, edit splits) }
+  split_then_insert(edit root, key, course, heights, edit splits)
+  Insertion { tree: root, splits }
+}
+
+// `node` has room for another key.
+fn split_then_insert(
+  edit node: Node,
+  key: Int,
+  course: Course,
+  heights: Heights,
+  edit splits: List<Split>,
+) {
+  var gap = gap_for(node.keys, key)
+  if node.is_leaf() { return node.keys.insert(gap, key) }
+
+  if node.children[gap].keys.size == course.max_keys {
+    split_child(edit node, gap, course, heights, edit splits)
+    if key > node.keys[gap] { gap += 1 }
+  }
+
+  split_then_insert(edit node.children[gap], key, course, heights, edit splits)
+}
+
+fn gap_for(keys: [Int], key: Int) -> Int { keys.find_where(other => other > key) else keys.size }
+
+fn split_child(
+  edit parent: Node,
+  gap: Int,
+  course: Course,
+  heights: Heights,
+  edit splits: List<Split>,
+) {
+  top = split(parent.children[gap], course, heights, edit splits)
+  parent.keys.insert(gap, top.keys[0])
+  parent.children[gap] = top.children[0]
+  parent.children.insert(gap + 1, top.children[1])
+}
+
+// Returns a box with just the key that moves up, whose children are the two halves.
+fn split(node: Node, course: Course, heights: Heights, edit splits: List<Split>) -> Node {
+  cut = choose_cut(node, course, heights)
+  splits.push(Split { keys: node.keys, cut })
+
+  child_cut = if node.is_leaf() { 0 } else { cut + 1 }
+  left = Node { keys: copy node.keys[..cut], children: copy node.children[..child_cut] }
+  right = Node { keys: copy node.keys[cut + 1..], children: copy node.children[child_cut..] }
+  Node { keys: [node.keys[cut]], children: [left, right] }
+}
