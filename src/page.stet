@@ -1,0 +1,110 @@
+// Finds the boxes and keys in a drawing, and sets them apart from the characters of its lines.
+import ./problems { Problem, Span, Trouble, fail_if_any }
+
+pub data Key { value: Int, span: Span }
+
+// `span` covers the row of keys, from wall to wall.
+pub data DrawnBox { span: Span, keys: List<Key> }
+
+pub type Row = List<Char>
+
+// `boxes` are in reading order. `ink` has only spaces and the characters of lines.
+pub data Page { boxes: List<DrawnBox>, ink: List<Row> }
+
+// Word processors and drawing tools put in look-alikes.
+table plain(c: Char) -> Char {
+  '\u{a0}'   => ' '  // no-break space
+  '\u{2212}' => '-'  // minus sign
+  '│'        => '|'
+  '\u{2571}' => '/'  // box-drawing diagonals
+  '\u{2572}' => '\\'
+  else       => c
+}
+
+pub fn read(lines: [Str]) -> Page {
+  var ink = lines.map(line => line.char_list().map(c => plain(c)))
+  var boxes = List<DrawnBox>(), problems = List<Problem>()
+  for row in 0..ink.size {
+    var column = 0
+    while column < ink[row].size {
+      if ink[row][column] == '[' {
+        if take_bracketed(edit ink[row], row, column, edit problems) is some(box) {
+          boxes.push(box)
+        }
+      }
+
+      column += 1
+    }
+
+    problems.append(stray_text(ink[row], row))
+  }
+
+  fail_if_any(problems)
+  Page { boxes, ink }
+}
+
+// Reads the box that opens at `left`, and erases it.
+fn take_bracketed(edit cells: Row, row: Int, left: Int, edit problems: List<Problem>) -> DrawnBox? {
+  end = end_of_run(cells, left + 1, c => c is not '[' | ']')
+  if cells.get(end) != ']' {
+    problems.push(Problem { span: Span { row, column: left }, trouble: :unclosed_box })
+    erase(edit cells[left..end])
+    return none
+  }
+
+  span = Span { row, column: left, width: end + 1 - left }
+  keys = read_keys(cells, span, edit problems)
+  erase(edit cells[left..end + 1])
+  DrawnBox { span, keys }
+}
+
+// An underscore stands for an empty slot.
+fn is_separator(c: Char) -> Bool { c is ' ' | ',' | '|' | '_' }
+
+fn read_keys(cells: [Char], box: Span, edit problems: List<Problem>) -> List<Key> {
+  var keys = List<Key>()
+  inside = cells[box.column + 1..box.column + box.width - 1]
+  for span in runs(inside, box.row, box.column + 1, c => not is_separator(c)) {
+    var word = ""
+    for c in cells[span.column..span.column + span.width] { word.push_char(c) }
+    if word.to_int() is some(value) {
+      keys.push(Key { value, span })
+    } else {
+      problems.push(Problem { span, trouble: if word.has('\t') { :tab } else { :bad_key } })
+    }
+  }
+
+  keys
+}
+
+fn stray_text(cells: [Char], row: Int) -> List<Problem> {
+  runs(cells, row, 0, c => c is not ' ' | '/' | '|' | '\\' | '_').map(span => {
+    trouble: Trouble = if cells[span.column] == '\t' { :tab } else { :stray_text }
+    Problem { span, trouble }
+  })
+}
+
+// The longest runs of cells that pass `test`, where `cells` begins at `first_column`.
+fn runs(cells: [Char], row: Int, first_column: Int, test: fn(Char) -> Bool) -> List<Span> {
+  var spans = List<Span>(), at = 0
+  while at < cells.size {
+    end = end_of_run(cells, at, test)
+    if end > at {
+      spans.push(Span { row, column: first_column + at, width: end - at })
+    }
+
+    at = end + 1
+  }
+
+  spans
+}
+
+fn end_of_run(cells: [Char], start: Int, test: fn(Char) -> Bool) -> Int {
+  var end = start
+  while end < cells.size and test(cells[end]) { end += 1 }
+  end
+}
+
+fn erase(edit cells: [Char]) {
+  for edit c in cells { c = ' ' }
+}

@@ -1,0 +1,41 @@
+import ./problems { Unreadable }
+
+fn keys_in(text: Str) -> List<List<Int>> {
+  read(text.lines()).boxes.map(box => box.keys.map(key => key.value))
+}
+
+fn problem_at(column: Int, width: Int, trouble: Trouble) -> Unreadable {
+  Unreadable { problems: [Problem { span: Span { row: 0, column, width }, trouble }] }
+}
+
+fn problems_in(text: Str) -> Unreadable? {
+  _ = read(text.lines()) catch e { return e }
+  none
+}
+
+test "keys are separated by spaces, commas or bars, and slots may be empty" {
+  box = each("[-1 20]", "[-1,20]", "[ -1 | 20 |   ]", "[-1 20 _]", "[\u{2212}1\u{a0}020]")
+  expect keys_in(box) == [[-1, 20]]
+  expect keys_in(each("[]", "[ | ]")) == [[]]
+}
+
+test "boxes are found in reading order, and their lines are left" {
+  page = read([" _[7]", "[1][20]"])
+  expect page.boxes.map(box => box.span) == [
+    Span { row: 0, column: 2, width: 3 },
+    Span { row: 1, column: 0, width: 3 },
+    Span { row: 1, column: 3, width: 4 },
+  ]
+  expect page.boxes[2].keys == [Key { value: 20, span: Span { row: 1, column: 4, width: 2 } }]
+  expect page.ink[0] == " _   ".char_list()
+}
+
+test "text that can't be read is pointed out" {
+  expect problems_in("[1 2 [3]") == problem_at(0, 1, :unclosed_box)
+  expect problems_in("[1 2") == problem_at(0, 1, :unclosed_box)
+  expect problems_in("[1 2x]") == problem_at(3, 2, :bad_key)
+  expect problems_in("[9223372036854775808]") == problem_at(1, 19, :bad_key)
+  expect problems_in("[1] oops") == problem_at(4, 4, :stray_text)
+  expect problems_in("\t[1]") == problem_at(0, 1, :tab)
+  expect problems_in("[1\t2]") == problem_at(1, 3, :tab)
+}

@@ -1,0 +1,23 @@
+// What can make a drawing unreadable. None of these is a mistake in the algorithm.
+
+// Some characters on one row of a drawing. Rows and columns count from 0.
+pub data Span { row: Int, column: Int, width: Int = 1 }
+
+pub table Trouble | message: Str {
+  tab             | "a tab has no fixed width, so line things up with spaces"
+  stray_text      | "this isn't part of a box or a line"
+  unclosed_box    | "this box has no closing ]"
+  bad_key         | "a key has to be a whole number that fits in 64 bits"
+}
+
+pub data Problem { span: Span, trouble: Trouble }
+
+// A drawing fails with all the problems of the first stage of reading that found any, since later
+// stages would only report their consequences.
+pub data Unreadable { problems: List<Problem> }
+
+pub fn fail_if_any(problems: [Problem]) {
+  claim fails == not problems.is_empty()
+
+  if not problems.is_empty() { fail Unreadable { problems: copy problems } }
+}
