@@ -6,10 +6,24 @@ pub data Key { value: Int, span: Span }
 // `span` covers the row of keys, from wall to wall.
 pub data DrawnBox { span: Span, keys: List<Key> }
 
+// The gap that a column is in or beyond, or none if the column is one of a key's. Gap 0 is before
+// the first key.
+pub fn DrawnBox.gap_at(self, column: Int) -> Int? {
+  gap = @keys.partition_point(key => key.span.end() <= column)
+  if @keys.get(gap) is some(next) and next.span.column <= column { none } else { gap }
+}
+
 pub type Row = List<Char>
 
 // `boxes` are in reading order. `ink` has only spaces and the characters of lines.
 pub data Page { boxes: List<DrawnBox>, ink: List<Row> }
+
+// For each row, the positions in `boxes` of those that are on it.
+pub fn Page.boxes_by_row(self) -> List<List<Int>> {
+  var rows = List.filled(@ink.size, List<Int>())
+  for at, box in @boxes { rows[box.span.row].push(at) }
+  rows
+}
 
 // Word processors and drawing tools put in look-alikes.
 table plain(c: Char) -> Char {
@@ -63,10 +77,10 @@ fn is_separator(c: Char) -> Bool { c is ' ' | ',' | '|' | '_' }
 
 fn read_keys(cells: [Char], box: Span, edit problems: List<Problem>) -> List<Key> {
   var keys = List<Key>()
-  inside = cells[box.column + 1..box.column + box.width - 1]
+  inside = cells[box.column + 1..box.end() - 1]
   for span in runs(inside, box.row, box.column + 1, c => not is_separator(c)) {
     var word = ""
-    for c in cells[span.column..span.column + span.width] { word.push_char(c) }
+    for c in cells[span.column..span.end()] { word.push_char(c) }
     if word.to_int() is some(value) {
       keys.push(Key { value, span })
     } else {

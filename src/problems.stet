@@ -3,11 +3,19 @@
 // Some characters on one row of a drawing. Rows and columns count from 0.
 pub data Span { row: Int, column: Int, width: Int = 1 }
 
+pub fn Span.end(self) -> Int { @column + @width }
+
 pub table Trouble | message: Str {
   tab             | "a tab has no fixed width, so line things up with spaces"
   stray_text      | "this isn't part of a box or a line"
   unclosed_box    | "this box has no closing ]"
   bad_key         | "a key has to be a whole number that fits in 64 bits"
+  loose_start     | "this line doesn't start at a box"
+  loose_end       | "this line doesn't reach a box"
+  two_starts      | "this line could come from either of two places"
+  two_ends        | "this line could go to either of two places"
+  touching        | "this line runs into another one"
+  under_key       | "this line starts under a key, so it isn't clear which gap it belongs to"
 }
 
 pub data Problem { span: Span, trouble: Trouble }
