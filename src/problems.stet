@@ -16,6 +16,10 @@ pub table Trouble | message: Str {
   two_ends        | "this line could go to either of two places"
   touching        | "this line runs into another one"
   under_key       | "this line starts under a key, so it isn't clear which gap it belongs to"
+  shared_gap      | "this line starts in the same gap as another, while some other gap has none"
+  two_parents     | "more than one line leads to this box"
+  no_parent       | "no line leads to this box, and it isn't the top one"
+  too_deep        | "the drawing has too many levels to read"
 }
 
 pub data Problem { span: Span, trouble: Trouble }

@@ -1,0 +1,41 @@
+import ./helpers { tree_of }
+import ./problems { Span }
+
+fn troubles(rows: [Str]) -> Text {
+  _ = read(rows) catch e {
+    return e.problems.map(p => "{p.span.row}:{p.span.column} {p.trouble.name}").join(", ")
+  }
+
+  ""
+}
+
+test "a drawing becomes a tree, whose boxes can be found again" {
+  drawing =
+    read([`        [40]`, `       /    \`, `   [20]      \`, `   /  \      [50 60]`, `[10]  [30]`])
+  expect drawing.tree == tree_of("40 (20 (10) (30)) (50 60)")
+  expect drawing.box_at([0, 1]).span == Span { row: 4, column: 6, width: 4 }
+}
+
+test "a blank drawing and an empty box are both the empty tree" {
+  expect read([each("", "  ", "[]")]).tree == tree.empty()
+}
+
+test "too few or too many lines are read as they're drawn" {
+  expect read([`  [20]`, `  /`, `[10]`]).tree == tree_of("20 (10)")
+  expect read([`   [  2]`, `  /  |  \`, `[1] [3] [4]`]).tree == tree_of("2 (1) (3) (4)")
+}
+
+test "the right number of lines from the wrong gaps is unclear" {
+  expect troubles([`   [  2 4]`, `  /  |   \`, `[1] [3]  [5]`]) == "1:5 shared_gap"
+}
+
+test "each box but the top one has one line to it" {
+  expect troubles([`  [20]`, `  /`, `[10]  [30]`]) == "2:6 no_parent"
+  expect troubles([`[1]`, `[2]`]) == "1:0 no_parent"
+  expect troubles([`[20]`, `|  |`, `[10]`]) == "2:0 two_parents"
+}
+
+test "a very deep drawing is refused" {
+  expect troubles(("[1]\n|\n".repeat(999) + "[1]").lines()) == ""
+  expect troubles(("[1]\n|\n".repeat(1000) + "[1]").lines()) == "0:0 too_deep"
+}
