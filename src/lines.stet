@@ -2,8 +2,9 @@
 //
 // The tracing goes down the page, and at each boundary between two rows it joins what hangs from
 // the upper row to what is nearest in the lower one. Positions along a boundary are in half
-// columns, because `|` meets it in the middle of a cell, and `/` and `\` at a corner.
-import ./page { DrawnBox, Page }
+// columns, because `|` meets it in the middle of a cell, and `/` and `\` at a corner. A run
+// of `_` lies along the boundary, and carries a line sideways.
+import ./page { DrawnBox, Page, runs }
 import ./problems { Problem, Span, Trouble, fail_if_any }
 
 // Two things join if they're at most one column apart.
@@ -28,7 +29,7 @@ pub fn trace(page: Page) -> List<Line> {
     below = contacts_below(page, row, boxes_by_row[row])
     tracer.follow_down(above, below)
     starts = tracer.follow_up(page.boxes, above, below)
-    above = contacts_above(page, row, boxes_by_row[row], starts)
+    above = tracer.contacts_above(page, row, boxes_by_row[row], starts)
   }
 
   tracer.follow_down(above, [])
@@ -154,19 +155,45 @@ fn contacts_below(page: Page, row: Int, boxes: [Int]) -> List<Contact<Below>> {
 }
 
 // What meets the boundary at the bottom of `row`.
-fn contacts_above(
+fn Tracer.contacts_above(
+  edit self,
   page: Page,
   row: Int,
   boxes: [Int],
   starts: Map<Int, Start>,
 ) -> List<Contact<Above>> {
+  cells = page.ink[row]
   var contacts = boxes.map(box => along(page.boxes[box].span, Above.box(box)))
-  for column, c in page.ink[row] {
+
+  // A run can begin at one of these, which are listed by the column that's beside each.
+  var going_left = Map<Int, Start?>(), going_right = Map<Int, Start?>()
+  for box in boxes {
+    span = page.boxes[box].span
+    last_gap = page.boxes[box].keys.size
+    going_left[span.column - 1] = Start { box, gap: 0, span: Span { row, column: span.column - 1 } }
+    going_right[span.end()] = Start { box, gap: last_gap, span: Span { row, column: span.end() } }
+  }
+
+  for column, c in cells {
     stroke = stroke_of(c) else continue
-    contacts.push(point(2 * column + stroke.bottom, Above.line(starts.get(column), Span {
-      row,
-      column,
-    })))
+    tip = Span { row, column }
+    turns_left = c != '\\' and cells.get(column - 1) == '_'
+    turns_right = c != '/' and cells.get(column + 1) == '_'
+    if turns_left { going_left[column - 1] = starts.get(column) }
+    if turns_right { going_right[column + 1] = starts.get(column) }
+    if turns_left and turns_right { @report(tip, :two_ends) }
+    if not turns_left and not turns_right {
+      contacts.push(point(2 * column + stroke.bottom, Above.line(starts.get(column), tip)))
+    }
+  }
+
+  for run in runs(cells, row, 0, c => c == '_') {
+    match (going_left.get(run.end() - 1), going_right.get(run.column)) {
+      (some(start), none) => contacts.push(point(2 * run.column, Above.line(start, run)))
+      (none, some(start)) => contacts.push(point(2 * run.end(), Above.line(start, run)))
+      (some(_), some(_)) => @report(run, :two_starts)
+      (none, none) => @report(run, :loose_start)
+    }
   }
 
   contacts.sorted_by(contact => (contact.low, contact.high))

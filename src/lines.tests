@@ -55,3 +55,20 @@ test "lines that fork, meet or cross are unclear" {
   expect traced([` [20]`, ` \  /`, `  \/`, `  /\`, `[3][9]`])
     == "2:2 two_ends, 2:3 two_ends, 3:2 two_starts, 3:3 two_starts"
 }
+
+test "underscores carry a line sideways from a box or a stroke" {
+  expect traced([
+    `     ____[20 40 60]_______`,
+    `    /     __/  |___       \`,
+    `   /     /         \       \`,
+    `[10]   [30]        [50]    [70]`,
+  ]) == "20.0>10 20.1>30 20.2>50 20.3>70"
+  expect traced([`     [20]`, `  ___/  \___`, `[10]      [30]`]) == "20.0>10 20.1>30"
+}
+
+test "underscores need one start and one end" {
+  expect traced([`[1]___[2]`]) == "0:3 two_starts"
+  expect traced([`[1] __`]) == "0:4 loose_start"
+  expect traced([`[1]__`]) == "0:3 loose_end"
+  expect traced([`   [1 3]`, `  ___|___`, `[2]     [4]`]) == "1:5 two_ends"
+}

@@ -99,7 +99,7 @@ fn stray_text(cells: [Char], row: Int) -> List<Problem> {
 }
 
 // The longest runs of cells that pass `test`, where `cells` begins at `first_column`.
-fn runs(cells: [Char], row: Int, first_column: Int, test: fn(Char) -> Bool) -> List<Span> {
+pub fn runs(cells: [Char], row: Int, first_column: Int, test: fn(Char) -> Bool) -> List<Span> {
   var spans = List<Span>(), at = 0
   while at < cells.size {
     end = end_of_run(cells, at, test)
