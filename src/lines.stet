@@ -145,7 +145,9 @@ fn along<T>(span: Span, take owner: T) -> Contact<T> {
 
 // What meets the boundary at the top of `row`.
 fn contacts_below(page: Page, row: Int, boxes: [Int]) -> List<Contact<Below>> {
-  var contacts = boxes.map(box => along(page.boxes[box].span, Below.box(box)))
+  var contacts = boxes
+    .filter(box => page.boxes[box].top_row() == row)
+    .map(box => along(page.boxes[box].span, Below.box(box)))
   for column, c in page.ink[row] {
     stroke = stroke_of(c) else continue
     contacts.push(point(2 * column + stroke.top, Below.stroke(Span { row, column }, c != '|')))
@@ -163,7 +165,9 @@ fn Tracer.contacts_above(
   starts: Map<Int, Start>,
 ) -> List<Contact<Above>> {
   cells = page.ink[row]
-  var contacts = boxes.map(box => along(page.boxes[box].span, Above.box(box)))
+  var contacts = boxes
+    .filter(box => page.boxes[box].bottom_row() == row)
+    .map(box => along(page.boxes[box].span, Above.box(box)))
 
   // A run can begin at one of these, which are listed by the column that's beside each.
   var going_left = Map<Int, Start?>(), going_right = Map<Int, Start?>()

@@ -72,3 +72,15 @@ test "underscores need one start and one end" {
   expect traced([`[1]__`]) == "0:3 loose_end"
   expect traced([`   [1 3]`, `  ___|___`, `[2]     [4]`]) == "1:5 two_ends"
 }
+
+test "lines join the top and the bottom of a frame" {
+  expect traced([
+    `      +----+----+`,
+    `      | 20 | 40 |`,
+    `      +----+----+__`,
+    `     /     |       \`,
+    `+----+  +----+      \`,
+    `| 10 |  | 30 |      [50]`,
+    `+----+  +----+`,
+  ]) == "20.0>10 20.1>30 20.2>50"
+}

@@ -4,7 +4,15 @@ import ./problems { Problem, Span, Trouble, fail_if_any }
 pub data Key { value: Int, span: Span }
 
 // `span` covers the row of keys, from wall to wall.
-pub data DrawnBox { span: Span, keys: List<Key> }
+pub data DrawnBox { span: Span, keys: List<Key>, is_framed: Bool = false }
+
+pub fn DrawnBox.top_row(self) -> Int {
+  if @is_framed { @span.row - 1 } else { @span.row }
+}
+
+pub fn DrawnBox.bottom_row(self) -> Int {
+  if @is_framed { @span.row + 1 } else { @span.row }
+}
 
 // The gap that a column is in or beyond, or none if the column is one of a key's. Gap 0 is before
 // the first key.
@@ -21,18 +29,23 @@ pub data Page { boxes: List<DrawnBox>, ink: List<Row> }
 // For each row, the positions in `boxes` of those that are on it.
 pub fn Page.boxes_by_row(self) -> List<List<Int>> {
   var rows = List.filled(@ink.size, List<Int>())
-  for at, box in @boxes { rows[box.span.row].push(at) }
+  for at, box in @boxes {
+    for row in box.top_row()..=box.bottom_row() { rows[row].push(at) }
+  }
+
   rows
 }
 
 // Word processors and drawing tools put in look-alikes.
 table plain(c: Char) -> Char {
-  '\u{a0}'   => ' '  // no-break space
-  '\u{2212}' => '-'  // minus sign
-  '│'        => '|'
-  '\u{2571}' => '/'  // box-drawing diagonals
-  '\u{2572}' => '\\'
-  else       => c
+  '\u{a0}'                               => ' '  // no-break space
+  '\u{2212}'                             => '-'  // minus sign
+  '─'                                    => '-'
+  '┌' or '┬' or '┐' or '└' or '┴' or '┘' => '+'
+  '│'                                    => '|'
+  '\u{2571}'                             => '/'  // box-drawing diagonals
+  '\u{2572}'                             => '\\'
+  else                                   => c
 }
 
 pub fn read(lines: [Str]) -> Page {
@@ -45,6 +58,8 @@ pub fn read(lines: [Str]) -> Page {
         if take_bracketed(edit ink[row], row, column, edit problems) is some(box) {
           boxes.push(box)
         }
+      } else if ink[row][column] == '+' {
+        if take_framed(edit ink, row, column, edit problems) is some(box) { boxes.push(box) }
       }
 
       column += 1
@@ -70,6 +85,42 @@ fn take_bracketed(edit cells: Row, row: Int, left: Int, edit problems: List<Prob
   keys = read_keys(cells, span, edit problems)
   erase(edit cells[left..end + 1])
   DrawnBox { span, keys }
+}
+
+// Reads the box whose frame has its top left corner here, and erases it.
+fn take_framed(edit ink: [Row], top: Int, left: Int, edit problems: List<Problem>) -> DrawnBox? {
+  end = border_end(ink[top], left)
+  is_closed = end - left > 2
+    and top + 2 < ink.size
+    and ink[top + 1].get(left) == '|'
+    and ink[top + 1].get(end - 1) == '|'
+    and border_end(ink[top + 2], left) == end
+  if not is_closed {
+    problems.push(Problem {
+      span: Span { row: top, column: left, width: end - left },
+      trouble: :broken_frame,
+    })
+
+    erase(edit ink[top][left..end])
+    return none
+  }
+
+  span = Span { row: top + 1, column: left, width: end - left }
+  keys = read_keys(ink[top + 1], span, edit problems)
+  for row in top..top + 3 { erase(edit ink[row][left..end]) }
+  DrawnBox { span, keys, is_framed: true }
+}
+
+// The end of a border such as +--+--+. Two corners in a row belong to two boxes.
+fn border_end(cells: [Char], left: Int) -> Int {
+  var end = left
+  while cells.get(end) == '+' {
+    next = end_of_run(cells, end + 1, c => c == '-')
+    if next == end + 1 or cells.get(next) != '+' { return end + 1 }
+    end = next
+  }
+
+  end
 }
 
 // An underscore stands for an empty slot.

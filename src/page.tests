@@ -39,3 +39,14 @@ test "text that can't be read is pointed out" {
   expect problems_in("\t[1]") == problem_at(0, 1, :tab)
   expect problems_in("[1\t2]") == problem_at(1, 3, :tab)
 }
+
+test "a box may have a frame" {
+  expect keys_in("+---+---+\n| 1 | 2 |\n+---+---+") == [[1, 2]]
+  expect keys_in("┌───┬───┐\n│ 1 │ 2 │\n└───┴───┘") == [[1, 2]]
+  expect keys_in("+-++-+\n|1||2|\n+-++-+") == [[1], [2]]
+}
+
+test "a frame has to be closed" {
+  text = each("+--+", "+--+\n|12\n+--+", "+--+\n|12|\n+-+", "+--+\n|12|\n|34|\n+--+")
+  expect problems_in(text)?.problems[0] == problem_at(0, 4, :broken_frame).problems[0]
+}

@@ -9,6 +9,7 @@ pub table Trouble | message: Str {
   tab             | "a tab has no fixed width, so line things up with spaces"
   stray_text      | "this isn't part of a box or a line"
   unclosed_box    | "this box has no closing ]"
+  broken_frame    | "this frame needs a top and a bottom of one width, with one row of keys between"
   bad_key         | "a key has to be a whole number that fits in 64 bits"
   loose_start     | "this line doesn't start at a box"
   loose_end       | "this line doesn't reach a box"
