@@ -1,0 +1,33 @@
+import ./drawing
+import ./helpers { tree_of }
+import ./model { CoursePlan, allowed_trees, shuffled_keys }
+import ./tree
+
+fn read_back(root: Node) -> Node {
+  rows = draw(root)
+  drawing.read(rows.map(row => row[..])).tree
+}
+
+test "a tree is drawn with each gap over its child" {
+  expect draw(tree.empty()) == ["[]"]
+  expect draw(tree_of("40 (10 20 30 (5) (15) (25 27) (35)) (60 (50) (70))")) == [
+    `            _______[40]________`,
+    `           /                   \`,
+    `  __[10   20   30]____       [60]_`,
+    ` /     |      |       \     /     \`,
+    `[5]  [15]  [25 27]  [35]  [50]  [70]`,
+  ]
+}
+
+test "a drawing reads back as the same tree" (plan: CoursePlan, seed: u64, odd_keys: List<Int>) {
+  var root = tree.empty()
+  for key in Set.of(odd_keys + shuffled_keys(30, seed)) {
+    root = allowed_trees(root, key, plan.course())[0]
+    expect read_back(root) == root
+  }
+}
+
+test "a key may be wider than the boxes below it" {
+  root = tree_of(each("-9223372036854775808 (1) (2)", "1000000 2000000 3000000 (1) (2) (3) (4)"))
+  expect read_back(root) == root
+}
