@@ -1,0 +1,49 @@
+// Compares two successive trees with the insertion that's claimed between them.
+import ./course { Course }
+import ./insertion { Insertion }
+import ./shape { Flaw }
+import ./tree { Node }
+
+pub type Mistake =
+  | flaw(Flaw)
+  | already_there(key: Int)
+  | not_added(key: Int)
+  | lost(key: Int)
+  | extra(key: Int)
+  | wrong_splits(closest: Insertion)  // The tree is sound, but the insertion doesn't lead to it.
+
+pub fn tree_mistakes(drawn: Node, course: Course) -> List<Mistake> {
+  shape.flaws(drawn, course).map(flaw => Mistake.flaw(flaw))
+}
+
+// If `before` isn't a B-tree, no splits follow from it, so those aren't checked.
+pub fn mistakes(before: Node, key: Int, after: Node, course: Course) -> List<Mistake> {
+  var found = tree_mistakes(after, course) + key_mistakes(before.all_keys(), key, after.all_keys())
+  if found.is_empty() and correct_next(before, key, after, course) is some(closest) {
+    if closest.tree != after { found.push(:wrong_splits(closest)) }
+  }
+
+  found
+}
+
+fn key_mistakes(before: [Int], key: Int, after: [Int]) -> List<Mistake> {
+  had = Set.of(before)
+  has = Set.of(after)
+  var found = List<Mistake>()
+  if had.has(key) { found.push(:already_there(key)) }
+  if not has.has(key) and not had.has(key) { found.push(:not_added(key)) }
+  lost = had.keys().filter(other => not has.has(other))
+  extra = has.keys().filter(other => not had.has(other) and other != key)
+  found
+    + lost.sorted().map(other => Mistake.lost(other))
+    + extra.sorted().map(other => Mistake.extra(other))
+}
+
+// A tree that may follow `before`, with the choices of `drawn` where those are allowed. There's
+// none if `before` isn't a B-tree.
+pub fn correct_next(before: Node, key: Int, drawn: Node, course: Course) -> Insertion? {
+  if not shape.flaws(before, course).is_empty() { return none }
+  if before.all_keys().has(key) { return Insertion { tree: before, splits: [] } }
+
+  insertion.closest_to(drawn, before, key, course)
+}
