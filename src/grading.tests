@@ -1,0 +1,70 @@
+import ./helpers { course_of, tree_of }
+import ./layout
+import ./model { CoursePlan, allowed_trees, shuffled_keys }
+
+// Each result's verdict, with a star if it comes with a correct tree.
+fn verdicts(text: Str) -> Text {
+  grade(text, course_of(2))
+    .map(graded => "{graded.verdict.name}{if graded.correction is none { "" } else { "*" }}")
+    .join(" ")
+}
+
+test "a file starts from its first drawing, or from the empty tree" {
+  expect verdicts("insert 1\n[1]\ninsert 2\n[1 2]") == "correct correct correct"
+  expect verdicts("[1]\ninsert 2\n[1 2]") == "correct correct"
+}
+
+test "a mistake isn't counted again in the next step" {
+  expect verdicts("[1]\ninsert 2\n[2]\ninsert 3\n[2 3]") == "correct mistake* correct"
+}
+
+test "only the first mistake is corrected" {
+  expect verdicts("insert 1\n[2]\ninsert 3\n[3]\ninsert 4\n[")
+    == "correct mistake* mistake drawing_problem"
+}
+
+test "a drawing problem is corrected too, if it comes first" {
+  expect verdicts("insert 1\n[1\ninsert 2\n[1 2]\ninsert 3\ninsert 4\n[4]\ninsert 5\n[5]")
+    == "correct drawing_problem* partly_checked drawing_problem partly_checked mistake*"
+}
+
+test "a step after a broken tree is checked as far as it can be" {
+  expect verdicts("[2 1]\ninsert 3\n[1 3]") == "mistake mistake"
+  expect verdicts("[1 1]\ninsert 3\n[1 3]") == "mistake partly_checked"
+  expect verdicts("[1\ninsert 3\n[3 1]") == "drawing_problem mistake"
+}
+
+test "a step with no key can't pass, but the next one can" {
+  expect verdicts("insert one\n[1]\ninsert 2\n[1 2]") == "correct drawing_problem correct"
+}
+
+test "any run of allowed steps passes" (plan: CoursePlan, seed: u64) {
+  var root = tree.empty(), text = ""
+  for at, key in shuffled_keys(25, seed) {
+    allowed = allowed_trees(root, key, plan.course())
+    root = allowed[(Int(seed % 97) + at) % allowed.size]
+    text.add("insert {key}\n{layout.draw(root).join("\n")}\n")
+  }
+
+  expect grade(text, plan.course()).map(graded => graded.verdict)
+    == List.filled(26, Verdict.correct)
+}
+
+test "damaging the lines of a correct drawing never makes it a mistake" {
+  rows = layout.draw(tree_of("40 (20 30 (10) (25) (35)) (60 (50) (70 80))"))
+  before = layout.draw(tree_of("40 (20 30 (10) (25) (35)) (60 (50) (70))")).join("\n")
+  for at, row in rows {
+    for column in 0..row.size + 2 {
+      padded = row.pad_end(row.size + 2)
+      is_in_box = padded[..column + 1].count("[") > padded[..column].count("]")
+      if is_in_box { continue }
+
+      for ink in [" ", "/", "|", "\\", "_"] {
+        var damaged = copy rows
+        damaged[at] = padded[..column] + ink + padded[column + 1..]
+        verdict = grade("{before}\ninsert 80\n{damaged.join("\n")}", course_of(2))[1].verdict
+        expect verdict is :correct | :drawing_problem
+      }
+    }
+  }
+}
