@@ -1,20 +1,21 @@
 // Reconstructs the tree that a drawing shows, and remembers where its boxes are.
 import ./lines { Line }
 import ./page { DrawnBox }
-import ./problems { Problem, Unreadable, fail_if_any }
+import ./problems { Problem, Span, Unreadable, fail_if_any }
 import ./tree { Node }
 
 // `boxes` begins with the root, and `children` has the positions of each box's children.
-pub type Drawing {
-  pub readonly tree: Node,
-  pub readonly boxes: List<DrawnBox>,
-  children: List<List<Int>>,
-}
+pub type Drawing { pub readonly tree: Node, boxes: List<DrawnBox>, children: List<List<Int>> }
 
 pub fn Drawing.box_at(self, route: [Int]) -> read DrawnBox {
   var at = 0
   for gap in route { at = @children[at][gap] }
   @boxes[at]
+}
+
+// Where each key is drawn. A key that's drawn twice gets its later place.
+pub fn Drawing.key_spans(self) -> Map<Int, Span> {
+  Map.of(@boxes.flat_map(box => box.keys), key => (key.value, key.span))
 }
 
 // A blank drawing is the empty tree.

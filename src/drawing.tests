@@ -1,5 +1,4 @@
 import ./helpers { tree_of }
-import ./problems { Span }
 
 fn troubles(rows: [Str]) -> Text {
   _ = read(rows) catch e {
