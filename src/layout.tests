@@ -11,10 +11,10 @@ fn read_back(root: Node) -> Node {
 test "a tree is drawn with each gap over its child" {
   expect draw(tree.empty()) == ["[]"]
   expect draw(tree_of("40 (10 20 30 (5) (15) (25 27) (35)) (60 (50) (70))")) == [
-    `            _______[40]________`,
-    `           /                   \`,
-    `  __[10   20   30]____       [60]_`,
-    ` /     |      |       \     /     \`,
+    `            _______[40]_______`,
+    `           /                  \`,
+    `   _[10   20   30]___        [60]`,
+    `  /    |      |      \      /    \`,
     `[5]  [15]  [25 27]  [35]  [50]  [70]`,
   ]
 }
