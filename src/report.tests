@@ -1,0 +1,79 @@
+import ./grading
+import ./helpers { course_of }
+
+fn report_on(text: Str) -> Text { annotated(grading.grade(text, course_of(2)), course_of(2)) }
+
+fn summary_of(text: Str) -> Text { summary(grading.grade(text, course_of(2))) }
+
+test "a mistake is marked, and corrected" {
+  expect report_on("[1 2]\ninsert 3\n[1 2 3]").lines() == [
+    "Start (line 1): correct",
+    "  1 | [1 2]",
+    "",
+    "Step 1, insert 3 (line 2): mistake",
+    "  3 | [1 2 3]",
+    "    | ^^^^^^^",
+    "  Mistake at line 3, column 1: this box has 3 keys, but can hold at most 2.",
+    "",
+    "  A correct next tree:",
+    "      [2]",
+    `      /  \`,
+    "    [1]  [3]",
+    "  [1 2 3] splits, and 2 moves up.",
+    "",
+  ]
+}
+
+test "a drawing problem has its own mark" {
+  expect report_on("[1 2]\n |\n[0]\ninsert 3\n[3]").lines() == [
+    "Start (line 1): drawing problem",
+    "  1 | [1 2]",
+    "  2 |  |",
+    "    |  ?",
+    "  3 | [0]",
+    "  Drawing problem at line 2, column 2: this line starts under a key, so it isn't clear which gap it belongs to.",
+    "",
+    "Step 1, insert 3 (line 4): partly checked",
+    "  5 | [3]",
+    "  The previous drawing isn't a readable B-tree, so this step can't be checked in full.",
+    "",
+  ]
+}
+
+test "control characters and wide ones aren't echoed" {
+  expect report_on("\t\u{1b}木").lines()[1..3] == ["  1 | →\u{fffd}\u{fffd}", "    | ???"]
+}
+
+test "the summary counts each kind of step" {
+  expect summary_of("insert 1\n[1]") == "1 of 1 step correct"
+  expect summary_of("insert 1\n[2]\ninsert 3\n[\ninsert 4\n[4]")
+    == "0 of 3 steps correct, 1 with a mistake, 1 with a drawing problem, 1 partly checked"
+  expect summary_of("[2 1]")
+    == "no steps, since no line says \"insert KEY\", a mistake in the starting tree"
+}
+
+table Piece | text: Str {
+  box       | "[1 2]"
+  small_box | "[3]"
+  open      | "["
+  close     | "]"
+  digit     | "7"
+  space     | " "
+  left      | "/"
+  down      | "|"
+  right     | "\\"
+  across    | "_"
+  border    | "+-+"
+  newline   | "\n"
+  heading   | "\ninsert 3\n"
+  comment   | "#"
+  wide      | "木"
+}
+
+test "any file gets a report" (pieces: List<Piece>, noise: Text) {
+  text = pieces.map(piece => piece.text).join("")
+  for file in [text, text + noise] {
+    expect report_on(file).lines().size >= file.lines().count(line => line == "insert 3")
+    expect not summary_of(file).is_empty()
+  }
+}
