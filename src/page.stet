@@ -94,7 +94,7 @@ fn take_framed(edit ink: [Row], top: Int, left: Int, edit problems: List<Problem
     and top + 2 < ink.size
     and ink[top + 1].get(left) == '|'
     and ink[top + 1].get(end - 1) == '|'
-    and border_end(ink[top + 2], left) == end
+    and border_end(ink[top + 2].first_items(end), left) == end
   if not is_closed {
     problems.push(Problem {
       span: Span { row: top, column: left, width: end - left },

@@ -100,13 +100,15 @@ pub fn summary(results: [Graded]) -> Text {
     parts.push("no steps, since no line says \"insert KEY\"")
   } else {
     correct = steps.count(graded => graded.verdict is :correct)
-    parts.push("{correct} of {steps.size.with_noun("step", "steps")} correct")
+    parts.push("{correct.with_commas()} of {steps.size.with_noun("step", "steps")} correct")
   }
 
   for verdict in [Verdict.mistake, :drawing_problem, :partly_checked] {
     count = steps.count(graded => graded.verdict == verdict)
     lead = if verdict is :partly_checked { "" } else { "with a " }
-    if count > 0 { parts.push("{count} {lead}{verdict_text(verdict)}") }
+    if count > 0 {
+      parts.push("{count.with_commas()} {lead}{verdict_text(verdict)}")
+    }
   }
 
   if results[0].verdict is not :correct {

@@ -1,0 +1,62 @@
+#!/usr/bin/env python3
+"""Runs the built program, $PROGRAM, on files far larger than any homework."""
+import os
+import subprocess
+
+
+def grade(text, max_keys, expected_code):
+    command = [os.environ["PROGRAM"], "--max-keys", str(max_keys)]
+    run = subprocess.run(command, input=text, capture_output=True, text=True, timeout=50)
+    assert run.returncode == expected_code, (run.returncode, run.stderr, run.stdout[-300:])
+    return run.stdout
+
+
+def full_tree(height):
+    """Draws a tree with two keys in every box, so that any insertion splits every level."""
+    rows = [[] for _ in range(2 * height + 1)]
+    next_key = 1_000_000
+
+    def key():
+        nonlocal next_key
+        next_key += 1
+        return next_key
+
+    def draw(level):
+        width = 20 * 3 ** (height - level)
+        if level == height:
+            rows[-1].append(f"[{key()} {key()}]".center(width))
+            return
+        draw(level + 1)
+        first = key()
+        draw(level + 1)
+        second = key()
+        draw(level + 1)
+        third = width // 3
+        rows[2 * level].append(f"[{first}  {second}]".center(2 * third - 2, "_").center(width))
+        rows[2 * level + 1].append(("/".ljust(third) + "|".ljust(third - 1) + "\\").center(width))
+
+    draw(0)
+    return "".join("".join(row) + "\n" for row in rows)
+
+
+# A tree of 59,048 keys, whose correction is copied back in.
+before = full_tree(9) + "insert 1\n"
+report = grade(before, 2, 3)
+offered = report.split("A correct next tree:\n")[1].splitlines()
+assert sum("splits" in line for line in offered) == 10
+grade(before + "\n".join(line for line in offered if line.startswith("    ")), 2, 0)
+
+# A thousand steps.
+steps = (f"insert {n}\n{list(range(n + 1))}\n" for n in range(1000))
+assert grade("".join(steps), 1000, 0).endswith("1,000 of 1,000 steps correct\n")
+
+# Very many findings on one row, of each kind.
+assert grade(str(list(range(100_000, 0, -1))), 100_000, 1).count("Mistake at") == 99_999
+for piece in ["[", "+ ", "/ ", "[1]"]:
+    assert grade(piece * 100_000, 2, 3).count("Drawing problem at") >= 99_999
+grade("+-+ " * 100_000 + "\n" + "|1| " * 100_000 + "\n" + "+-" * 200_000, 2, 3)
+
+# A very long line, and a very deep tree.
+grade("[2]\n" + "| |\n" * 100_000 + "|  \\\n[1] [3]\ninsert 4\n [2]\n / \\\n[1] [3 4]", 2, 0)
+assert "too many levels" in grade("[1]\n|\n" * 100_000 + "[1]", 2, 3)
+grade(("[1]\n|\n" * 999 + "[1]\ninsert 2\n") * 2, 2, 1)
