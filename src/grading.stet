@@ -1,11 +1,12 @@
 // Grades a whole file. Each step is judged from the student's own previous drawing, so that one
 // mistake isn't counted again in the steps after it.
 import ./course { Course }
+import ./definition { adds_just, holds, is_btree }
 import ./drawing { Drawing }
 import ./insertion { Insertion }
 import ./problems { Problem }
 import ./shape
-import ./sheet { Section }
+import ./sheet { Heading, Section }
 import ./step { Mistake }
 import ./tree { Node }
 
@@ -28,11 +29,46 @@ pub data Graded {
   correction: Insertion? = none,
 }
 
+// What has to be true of a drawing that's called correct.
+spec fn may_pass(heading: Heading, reading: Reading, before: Node?, course: Course) -> Bool {
+  reading is :clear(drawn) and is_btree(drawn.tree, course) and match heading {
+    :start => true
+    :insert(stated) => stated is some(key)
+      and before is some(previous)
+      and not holds(previous, key)
+      and adds_just(previous, key, drawn.tree)
+  }
+}
+
+spec fn passes_rightly(results: [Graded], at: Int, course: Course) -> Bool {
+  if results[at].verdict is :correct {
+    may_pass(results[at].section.heading, results[at].reading, tree_before(results, at), course)
+  } else {
+    true
+  }
+}
+
+spec fn tree_before(results: [Graded], at: Int) -> Node? {
+  if at > 0 and results[at - 1].reading is :clear(drawn) { drawn.tree } else { none }
+}
+
 // The first result is for the starting tree.
 pub fn grade(text: Str, course: Course) -> List<Graded> {
+  claim every at in 0..result.size { passes_rightly(result, at, course) }
+
+  // A drawing that can't be read is never counted as a mistake.
+  claim every graded in result {
+    if graded.reading is not :clear(_) {
+      graded.verdict is :drawing_problem and graded.mistakes.is_empty()
+    }
+  }
+
   var results = List<Graded>(), before: Node? = none
   var corrected = List<Verdict>()
   for section in sheet.sections(text) {
+    invariant before == tree_before(results, results.size)
+    invariant every at in 0..results.size { passes_rightly(results, at, course) }
+
     var graded = grade_section(section, before, course)
 
     // A drawing problem doesn't use up the correction that the first mistake is owed.
@@ -65,6 +101,12 @@ fn read_section(section: Section) -> Reading {
 
 // `before` is none if the previous drawing couldn't be read.
 fn grade_section(section: Section, before: Node?, course: Course) -> Graded {
+  claim result.section.heading == section.heading
+  claim if result.verdict is :correct { may_pass(section.heading, result.reading, before, course) }
+  claim if result.reading is not :clear(_) {
+    result.verdict is :drawing_problem and result.mistakes.is_empty()
+  }
+
   reading = read_section(section)
   after = reading.tree()
     else return Graded { section, reading, mistakes: [], verdict: :drawing_problem }

@@ -1,5 +1,6 @@
 // Checks one tree by itself, for order, box capacity and leaf depth.
 import ./course { Course }
+import ./definition { is_btree, is_filled, is_sound, key_after, key_before, rises_between }
 import ./tree { Node, Route }
 
 pub type Defect =
@@ -24,6 +25,8 @@ fn Bounds.in_gap(self, keys: [Int], gap: Int) -> Bounds {
 }
 
 pub fn flaws(root: Node, course: Course) -> List<Flaw> {
+  claim result.is_empty() == is_btree(root, course)
+
   // The root is let off the course's minimum, and an empty tree is one box with no keys.
   least = if root.is_leaf() { 0 } else { 1 }
   flaws_below(root, course, [], least, root.height(), Bounds {})
@@ -38,6 +41,10 @@ fn flaws_below(
   height: Int,
   bounds: Bounds,
 ) -> List<Flaw> {
+  claim result.is_empty()
+    == (least <= node.keys.size <= course.max_keys
+      and is_sound(node, course, height, bounds.low, bounds.high))
+
   var defects = order_defects(node.keys, bounds)
   if node.keys.size > course.max_keys { defects.push(:overfull) }
   if node.keys.size < least { defects.push(:underfull(least)) }
@@ -47,6 +54,18 @@ fn flaws_below(
 
   var found = defects.map(defect => Flaw { route: copy route, defect })
   for gap, child in node.children {
+    invariant found.is_empty()
+      == (defects.is_empty() and every done in 0..gap {
+        is_filled(node.children[done], course)
+          and is_sound(
+            node.children[done],
+            course,
+            height - 1,
+            key_before(node.keys, done, bounds.low),
+            key_after(node.keys, done, bounds.high),
+          )
+      })
+
     // With too few or too many children, nothing says which keys a child is between.
     inner = if has_child_per_gap { bounds.in_gap(node.keys, gap) } else { bounds }
     found.append(flaws_below(child, course, route + [gap], course.min_keys, height - 1, inner))
@@ -56,6 +75,8 @@ fn flaws_below(
 }
 
 fn order_defects(keys: [Int], bounds: Bounds) -> List<Defect> {
+  claim result.is_empty() == rises_between(keys, bounds.low, bounds.high)
+
   var defects = List<Defect>()
   for index, key in keys {
     if index > 0 and key <= keys[index - 1] { defects.push(:unsorted(index)) }

@@ -1,5 +1,6 @@
 // Compares two successive trees with the insertion that's claimed between them.
 import ./course { Course }
+import ./definition { adds_just, holds, is_btree }
 import ./insertion { Insertion }
 import ./shape { Flaw }
 import ./tree { Node }
@@ -13,11 +14,20 @@ pub type Mistake =
   | wrong_splits(closest: Insertion)  // The tree is sound, but the insertion doesn't lead to it.
 
 pub fn tree_mistakes(drawn: Node, course: Course) -> List<Mistake> {
+  claim result.is_empty() == is_btree(drawn, course)
+
   shape.flaws(drawn, course).map(flaw => Mistake.flaw(flaw))
 }
 
 // If `before` isn't a B-tree, no splits follow from it, so those aren't checked.
 pub fn mistakes(before: Node, key: Int, after: Node, course: Course) -> List<Mistake> {
+  spec is_plausible =
+    is_btree(after, course) and not holds(before, key) and adds_just(before, key, after)
+  claim if result.is_empty() { is_plausible }
+  claim if is_plausible {
+    every mistake in result { mistake is :wrong_splits(_) }
+  }
+
   var found = tree_mistakes(after, course) + key_mistakes(before.all_keys(), key, after.all_keys())
   if found.is_empty() and correct_next(before, key, after, course) is some(closest) {
     if closest.tree != after { found.push(:wrong_splits(closest)) }
@@ -27,6 +37,10 @@ pub fn mistakes(before: Node, key: Int, after: Node, course: Course) -> List<Mis
 }
 
 fn key_mistakes(before: [Int], key: Int, after: [Int]) -> List<Mistake> {
+  claim result.is_empty()
+    == (not before.has(key)
+      and every other: Int { after.has(other) == (before.has(other) or other == key) })
+
   had = Set.of(before)
   has = Set.of(after)
   var found = List<Mistake>()

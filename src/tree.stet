@@ -1,4 +1,5 @@
 // A tree as a student drew it, which may break any of a B-tree's rules.
+import ./definition { holds, leftmost_depth }
 
 pub data Node { keys: List<Int>, children: List<Node> }
 
@@ -13,10 +14,14 @@ pub fn Node.is_leaf(self) -> Bool { @children.is_empty() }
 
 // The number of lines between this box and its leftmost leaf.
 pub fn Node.height(self) -> Int {
+  claim result == leftmost_depth(self)
+
   if @is_leaf() { 0 } else { @children[0].height() + 1 }
 }
 
 pub fn Node.all_keys(self) -> List<Int> {
+  claim every key: Int { result.has(key) == holds(self, key) }
+
   var keys = copy @keys
   for child in @children { keys.append(child.all_keys()) }
   keys
