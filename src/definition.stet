@@ -11,6 +11,8 @@ pub spec fn is_btree(root: Node, course: Course) -> Bool {
 // Every rule but the limits on the top box's own size. The keys are in order and strictly between
 // `low` and `high`, and every leaf is `height` levels down.
 pub spec fn is_sound(node: Node, course: Course, height: Int, low: Int?, high: Int?) -> Bool {
+  claim if result { height == leftmost_depth(node) }
+
   rises_between(node.keys, low, high)
     and if node.children.is_empty() {
       height == 0
@@ -33,7 +35,7 @@ pub spec fn is_filled(node: Node, course: Course) -> Bool {
 }
 
 pub spec fn rises_between(keys: [Int], low: Int?, high: Int?) -> Bool {
-  (every at in 1..keys.size { keys[at - 1] < keys[at] })
+  (every at in 0..keys.size, earlier in 0..at { keys[earlier] < keys[at] })
     and every at in 0..keys.size { is_between(keys[at], low, high) }
 }
 

@@ -48,6 +48,14 @@ spec fn passes_rightly(results: [Graded], at: Int, course: Course) -> Bool {
   }
 }
 
+spec fn is_corrected_rightly(results: [Graded], at: Int, course: Course) -> Bool {
+  correction = results[at].correction else return true
+  results[at].section.heading is :insert(some(key))
+    and tree_before(results, at) is some(previous)
+    and is_btree(correction.tree, course)
+    and adds_just(previous, key, correction.tree)
+}
+
 spec fn tree_before(results: [Graded], at: Int) -> Node? {
   if at > 0 and results[at - 1].reading is :clear(drawn) { drawn.tree } else { none }
 }
@@ -55,6 +63,7 @@ spec fn tree_before(results: [Graded], at: Int) -> Node? {
 // The first result is for the starting tree.
 pub fn grade(text: Str, course: Course) -> List<Graded> {
   claim every at in 0..result.size { passes_rightly(result, at, course) }
+  claim every at in 0..result.size { is_corrected_rightly(result, at, course) }
 
   // A drawing that can't be read is never counted as a mistake.
   claim every graded in result {
@@ -68,6 +77,7 @@ pub fn grade(text: Str, course: Course) -> List<Graded> {
   for section in sheet.sections(text) {
     invariant before == tree_before(results, results.size)
     invariant every at in 0..results.size { passes_rightly(results, at, course) }
+    invariant every at in 0..results.size { is_corrected_rightly(results, at, course) }
 
     var graded = grade_section(section, before, course)
 
@@ -101,7 +111,7 @@ fn read_section(section: Section) -> Reading {
 
 // `before` is none if the previous drawing couldn't be read.
 fn grade_section(section: Section, before: Node?, course: Course) -> Graded {
-  claim result.section.heading == section.heading
+  claim result.section.heading == section.heading and result.correction is none
   claim if result.verdict is :correct { may_pass(section.heading, result.reading, before, course) }
   claim if result.reading is not :clear(_) {
     result.verdict is :drawing_problem and result.mistakes.is_empty()

@@ -2,6 +2,10 @@
 // those are allowed. So a drawing is a correct insertion exactly when it equals the result, and
 // there's no need to list every allowed tree, whose number grows exponentially with the height.
 import ./course { Course }
+import ./definition {
+  adds_just, holds, is_between, is_btree, is_filled, is_sound, key_after, key_before,
+  leftmost_depth, rises_between,
+}
 import ./tree { Node }
 
 // A box that was split, and the position of the key that moved up.
@@ -12,8 +16,27 @@ pub data Insertion { tree: Node, splits: List<Split> }
 // How far above the leaves each key was drawn.
 type Heights = Map<Int, Int>
 
-// `before` has to be a B-tree that doesn't have `key`. `drawn` may be any tree at all.
+// Where a subtree hangs: how far above the leaves, and between which keys. Only proofs use it.
+spec data Place { height: Int, low: Int?, high: Int? }
+
+spec fn top_of(root: Node) -> Place {
+  Place { height: leftmost_depth(root), low: none, high: none }
+}
+
+spec fn Place.below(self, keys: [Int], gap: Int) -> Place {
+  Place { height: @height - 1, low: key_before(keys, gap, @low), high: key_after(keys, gap, @high) }
+}
+
+spec fn is_sound_at(node: Node, course: Course, place: Place) -> Bool {
+  is_sound(node, course, place.height, place.low, place.high)
+}
+
+// `drawn` may be any tree at all.
 pub fn closest_to(drawn: Node, before: Node, key: Int, course: Course) -> Insertion {
+  proved require is_btree(before, course) and not holds(before, key)
+  claim is_btree(result.tree, course)
+  claim adds_just(before, key, result.tree)
+
   var heights = Heights()
   _ = record_heights(drawn, edit heights)
   match course.timing {
@@ -42,6 +65,9 @@ fn record_heights(node: Node, edit heights: Heights) -> Int {
 // An insertion splits at most one box on each level, and only the key that moves up leaves that
 // level. So the student's choice is the one that they drew higher up.
 fn choose_cut(node: Node, course: Course, heights: Heights) -> Int {
+  proved require node.keys.size > 2 * course.min_keys
+  claim course.allows(result, node.keys.size - 1 - result)
+
   cuts = course.cuts(node.keys.size)
   height = node.height()
   for cut in cuts.first..=cuts.last {
@@ -52,8 +78,12 @@ fn choose_cut(node: Node, course: Course, heights: Heights) -> Int {
 }
 
 fn split_on_overflow(before: Node, key: Int, course: Course, heights: Heights) -> Insertion {
+  proved require is_btree(before, course) and not holds(before, key)
+  claim is_btree(result.tree, course)
+  claim adds_just(before, key, result.tree)
+
   var root = before, splits = List<Split>()
-  insert_then_split(edit root, key, course, heights, edit splits)
+  insert_then_split(edit root, key, course, heights, edit splits, proof_only(top_of(root)))
   if root.keys.size > course.max_keys { root = split(root, course, heights, edit splits) }
   Insertion { tree: root, splits }
 }
@@ -65,20 +95,34 @@ fn insert_then_split(
   course: Course,
   heights: Heights,
   edit splits: List<Split>,
+  place: ProofOnly<Place>,
 ) {
+  proved require is_sound_at(node, course, place)
+  proved require is_between(key, place.low, place.high) and not holds(node, key)
+  proved require node.keys.size <= course.max_keys
+  claim old node.keys.size <= node.keys.size <= old node.keys.size + 1
+  claim is_sound_at(node, course, place)
+  claim adds_just(old node, key, node)
+
   gap = gap_for(node.keys, key)
   if node.is_leaf() { return node.keys.insert(gap, key) }
 
-  insert_then_split(edit node.children[gap], key, course, heights, edit splits)
+  spec below = place.below(node.keys, gap)
+  insert_then_split(edit node.children[gap], key, course, heights, edit splits, proof_only(below))
   if node.children[gap].keys.size > course.max_keys {
-    split_child(edit node, gap, course, heights, edit splits)
+    split_child(edit node, gap, course, heights, edit splits, place)
   }
 }
 
 fn split_early(before: Node, key: Int, course: Course, heights: Heights) -> Insertion {
+  proved require is_btree(before, course) and not holds(before, key)
+  proved require course.timing is not :overflow
+  claim is_btree(result.tree, course)
+  claim adds_just(before, key, result.tree)
+
   var root = before, splits = List<Split>()
   if root.keys.size == course.max_keys { root = split(root, course, heights, edit splits) }
-  split_then_insert(edit root, key, course, heights, edit splits)
+  split_then_insert(edit root, key, course, heights, edit splits, proof_only(top_of(root)))
   Insertion { tree: root, splits }
 }
 
@@ -89,16 +133,25 @@ fn split_then_insert(
   course: Course,
   heights: Heights,
   edit splits: List<Split>,
+  place: ProofOnly<Place>,
 ) {
+  proved require is_sound_at(node, course, place)
+  proved require is_between(key, place.low, place.high) and not holds(node, key)
+  proved require node.keys.size < course.max_keys and course.timing is not :overflow
+  claim old node.keys.size <= node.keys.size <= old node.keys.size + 1
+  claim is_sound_at(node, course, place)
+  claim adds_just(old node, key, node)
+
   var gap = gap_for(node.keys, key)
   if node.is_leaf() { return node.keys.insert(gap, key) }
 
   if node.children[gap].keys.size == course.max_keys {
-    split_child(edit node, gap, course, heights, edit splits)
+    split_child(edit node, gap, course, heights, edit splits, place)
     if key > node.keys[gap] { gap += 1 }
   }
 
-  split_then_insert(edit node.children[gap], key, course, heights, edit splits)
+  spec below = place.below(node.keys, gap)
+  split_then_insert(edit node.children[gap], key, course, heights, edit splits, proof_only(below))
 }
 
 fn gap_for(keys: [Int], key: Int) -> Int { keys.find_where(other => other > key) else keys.size }
@@ -109,7 +162,22 @@ fn split_child(
   course: Course,
   heights: Heights,
   edit splits: List<Split>,
+  place: ProofOnly<Place>,
 ) {
+  proved require 0 <= gap < parent.children.size and parent.children.size == parent.keys.size + 1
+  proved require rises_between(parent.keys, place.low, place.high)
+  proved require 2 * course.min_keys < parent.children[gap].keys.size <= course.max_keys + 1
+  proved require every at in 0..parent.children.size {
+    (at == gap or is_filled(parent.children[at], course))
+      and is_sound_at(parent.children[at], course, place.below(parent.keys, at))
+  }
+
+  claim is_sound_at(parent, course, place)
+  claim every key: Int { holds(parent, key) == holds(old parent, key) }
+  claim parent.keys == (old parent.keys)[..gap] + [parent.keys[gap]] + (old parent.keys)[gap..]
+  claim parent.children[gap].keys.size < (old parent).children[gap].keys.size
+  claim parent.children[gap + 1].keys.size < (old parent).children[gap].keys.size
+
   top = split(parent.children[gap], course, heights, edit splits)
   parent.keys.insert(gap, top.keys[0])
   parent.children[gap] = top.children[0]
@@ -118,6 +186,17 @@ fn split_child(
 
 // Returns a box with just the key that moves up, whose children are the two halves.
 fn split(node: Node, course: Course, heights: Heights, edit splits: List<Split>) -> Node {
+  proved require 2 * course.min_keys < node.keys.size <= course.max_keys + 1
+  proved require node.is_leaf() or node.children.size == node.keys.size + 1
+  claim result.keys.size == 1 and result.children.size == 2
+  claim every half in result.children { course.min_keys <= half.keys.size < node.keys.size }
+  claim every key: Int { holds(result, key) == holds(node, key) }
+  claim every low: Int?, high: Int? {
+    if is_sound(node, course, leftmost_depth(node), low, high) {
+      is_sound(result, course, leftmost_depth(node) + 1, low, high)
+    }
+  }
+
   cut = choose_cut(node, course, heights)
   splits.push(Split { keys: node.keys, cut })
 

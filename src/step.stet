@@ -56,6 +56,11 @@ fn key_mistakes(before: [Int], key: Int, after: [Int]) -> List<Mistake> {
 // A tree that may follow `before`, with the choices of `drawn` where those are allowed. There's
 // none if `before` isn't a B-tree.
 pub fn correct_next(before: Node, key: Int, drawn: Node, course: Course) -> Insertion? {
+  claim (result is not none) == is_btree(before, course)
+  claim if result is some(next) {
+    is_btree(next.tree, course) and adds_just(before, key, next.tree)
+  }
+
   if not shape.flaws(before, course).is_empty() { return none }
   if before.all_keys().has(key) { return Insertion { tree: before, splits: [] } }
 
