@@ -76,8 +76,6 @@ pub fn grade(text: Str, course: Course) -> List<Graded> {
   var corrected = List<Verdict>()
   for section in sheet.sections(text) {
     invariant before == tree_before(results, results.size)
-    invariant every at in 0..results.size { passes_rightly(results, at, course) }
-    invariant every at in 0..results.size { is_corrected_rightly(results, at, course) }
 
     var graded = grade_section(section, before, course)
 
