@@ -68,3 +68,13 @@ test "damaging the lines of a correct drawing never makes it a mistake" {
     }
   }
 }
+
+test "sliding a row of a correct drawing sideways never makes it a mistake" {
+  before = layout.draw(tree_of("40 (20 30 (10) (25) (35)) (60 (50) (70))")).join("\n")
+  var rows =
+    layout.draw(tree_of("40 (20 30 (10) (25) (35)) (60 (50) (70 80))")).map(row => "    {row}")
+  at = each(0..5)
+  rows[at] = " ".repeat(each(0..9)) + rows[at][4..]
+  verdict = grade("{before}\ninsert 80\n{rows.join("\n")}", course_of(2))[1].verdict
+  expect verdict is :correct | :drawing_problem
+}

@@ -189,6 +189,7 @@ fn split(node: Node, course: Course, heights: Heights, edit splits: List<Split>)
   proved require 2 * course.min_keys < node.keys.size <= course.max_keys + 1
   proved require node.is_leaf() or node.children.size == node.keys.size + 1
   claim result.keys.size == 1 and result.children.size == 2
+  claim course.allows(result.children[0].keys.size, result.children[1].keys.size)
   claim every half in result.children { course.min_keys <= half.keys.size < node.keys.size }
   claim every key: Int { holds(result, key) == holds(node, key) }
   claim every low: Int?, high: Int? {
