@@ -11,4 +11,20 @@
 2. A step never passes unless it keeps all the earlier keys and adds exactly the stated one.
 3. A step never passes if its keys are out of order, a box is too full or too empty, its leaves are at different depths, or it splits in a way that the course doesn't allow.
 4. An unclear line is reported as a drawing problem. It's never guessed at, and never counted as a mistake in the algorithm.
-5. The tree that I'm offered for my first faulty step is right: if I copy it in, the step passes.
+5. The tree that I'm offered for my first faulty step is right: if I copy it in, the step passes, unless its key was already there.
+
+## Other rules
+- Each step is judged from the student's own previous drawing, so one mistake isn't counted again.
+- After a drawing that isn't a B-tree, a step's splits can't be checked, and after an unreadable one, nor can its keys. If nothing else is wrong, it's "partly checked", and never "correct".
+- A correct next tree needs a readable B-tree before it and a stated key. If the first faulty step lacks those, the next faulty step that has them gets it.
+- The correct next tree keeps whichever of the student's choices of split were allowed.
+- A box with the wrong number of lines down is a mistake. The right number, with two from one gap, is a drawing problem.
+- Passing keys to a neighbor in place of a split is a mistake.
+- A drawing is read in three stages: boxes, lines, and then how they connect. Only the first stage that has problems is reported.
+- Depth goes by lines, not by rows on the page. The root is at depth 0, and leaves are compared with the leftmost one.
+- Any line with the word `insert` is a heading, as in `Step 2: Insert 30`. The first drawing may have the heading `start`.
+- A heading without exactly one key, a step with no drawing and a file with no steps count as drawing problems.
+- Keys fit in 64 bits, and a comma always separates two keys.
+- A drawing of more than 1,000 levels, which can't be a B-tree, is a drawing problem.
+- An early split needs boxes of at least 3 keys. With `--split either`, the minimum is that of an early split.
+- With several files, the exit code is the first of 2, 1, 3 and 0 that applies to any.
