@@ -53,6 +53,8 @@ pub spec fn key_after(keys: [Int], gap: Int, high: Int?) -> Int? {
 }
 
 pub spec fn leftmost_depth(node: Node) -> Int {
+  claim result >= 0
+
   if node.children.is_empty() { 0 } else { leftmost_depth(node.children[0]) + 1 }
 }
 
@@ -65,4 +67,23 @@ pub spec fn adds_just(before: Node, key: Int, after: Node) -> Bool {
   every other: Int {
     holds(after, other) == (holds(before, other) or other == key)
   }
+}
+
+// Where a subtree hangs: how far above the leaves, and between which keys.
+pub spec data Place { height: Int, low: Int?, high: Int? }
+
+pub spec fn top_of(root: Node) -> Place {
+  Place { height: leftmost_depth(root), low: none, high: none }
+}
+
+pub spec fn Place.below(self, keys: [Int], gap: Int) -> Place {
+  Place { height: @height - 1, low: key_before(keys, gap, @low), high: key_after(keys, gap, @high) }
+}
+
+pub spec fn Place.left_of(self, key: Int) -> Place { Place { ..self, high: key } }
+
+pub spec fn Place.right_of(self, key: Int) -> Place { Place { ..self, low: key } }
+
+pub spec fn is_sound_at(node: Node, course: Course, place: Place) -> Bool {
+  is_sound(node, course, place.height, place.low, place.high)
 }

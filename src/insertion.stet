@@ -3,8 +3,8 @@
 // there's no need to list every allowed tree, whose number grows exponentially with the height.
 import ./course { Course }
 import ./definition {
-  adds_just, holds, is_between, is_btree, is_filled, is_sound, key_after, key_before,
-  leftmost_depth, rises_between,
+  Place, adds_just, holds, is_between, is_btree, is_filled, is_sound, is_sound_at, leftmost_depth,
+  rises_between, top_of,
 }
 import ./tree { Node }
 
@@ -15,21 +15,6 @@ pub data Insertion { tree: Node, splits: List<Split> }
 
 // How far above the leaves each key was drawn.
 type Heights = Map<Int, Int>
-
-// Where a subtree hangs: how far above the leaves, and between which keys. Only proofs use it.
-spec data Place { height: Int, low: Int?, high: Int? }
-
-spec fn top_of(root: Node) -> Place {
-  Place { height: leftmost_depth(root), low: none, high: none }
-}
-
-spec fn Place.below(self, keys: [Int], gap: Int) -> Place {
-  Place { height: @height - 1, low: key_before(keys, gap, @low), high: key_after(keys, gap, @high) }
-}
-
-spec fn is_sound_at(node: Node, course: Course, place: Place) -> Bool {
-  is_sound(node, course, place.height, place.low, place.high)
-}
 
 // `drawn` may be any tree at all.
 pub fn closest_to(drawn: Node, before: Node, key: Int, course: Course) -> Insertion {
