@@ -1,6 +1,10 @@
 // Inserts a key by the course's rules, making the same choices as a student's drawing wherever
 // those are allowed. So a drawing is a correct insertion exactly when it equals the result, and
 // there's no need to list every allowed tree, whose number grows exponentially with the height.
+import ./allowed {
+  follows_by_overflow, follows_early, grows_downward, grows_upward, is_allowed, left_half,
+  right_half, Halves, split_at, splits_one_child,
+}
 import ./course { Course }
 import ./definition {
   Place, adds_just, holds, is_between, is_btree, is_filled, is_sound, is_sound_at, leftmost_depth,
@@ -16,11 +20,22 @@ pub data Insertion { tree: Node, splits: List<Split> }
 // How far above the leaves each key was drawn.
 type Heights = Map<Int, Int>
 
+// `halves` is what `node` becomes by one of the course's splits.
+spec fn is_split(node: Node, halves: Halves, course: Course) -> Bool {
+  cut = halves.left.keys.size
+  course.allows(cut, halves.right.keys.size)
+    and cut < node.keys.size
+    and halves.raised == node.keys[cut]
+    and halves.left == left_half(node, cut)
+    and halves.right == right_half(node, cut)
+}
+
 // `drawn` may be any tree at all.
 pub fn closest_to(drawn: Node, before: Node, key: Int, course: Course) -> Insertion {
   proved require is_btree(before, course) and not holds(before, key)
   claim is_btree(result.tree, course)
   claim adds_just(before, key, result.tree)
+  claim is_allowed(before, key, result.tree, course)
 
   var heights = Heights()
   _ = record_heights(drawn, edit heights)
@@ -66,6 +81,7 @@ fn split_on_overflow(before: Node, key: Int, course: Course, heights: Heights) -
   proved require is_btree(before, course) and not holds(before, key)
   claim is_btree(result.tree, course)
   claim adds_just(before, key, result.tree)
+  claim follows_by_overflow(before, key, result.tree, course)
 
   var root = before, splits = List<Split>()
   insert_then_split(edit root, key, course, heights, edit splits, proof_only(top_of(root)))
@@ -88,6 +104,7 @@ fn insert_then_split(
   claim old node.keys.size <= node.keys.size <= old node.keys.size + 1
   claim is_sound_at(node, course, place)
   claim adds_just(old node, key, node)
+  claim grows_upward(old node, key, node.keys, node.children, course)
 
   gap = gap_for(node.keys, key)
   if node.is_leaf() { return node.keys.insert(gap, key) }
@@ -104,6 +121,7 @@ fn split_early(before: Node, key: Int, course: Course, heights: Heights) -> Inse
   proved require course.timing is not :overflow
   claim is_btree(result.tree, course)
   claim adds_just(before, key, result.tree)
+  claim follows_early(before, key, result.tree, course)
 
   var root = before, splits = List<Split>()
   if root.keys.size == course.max_keys { root = split(root, course, heights, edit splits) }
@@ -126,6 +144,7 @@ fn split_then_insert(
   claim old node.keys.size <= node.keys.size <= old node.keys.size + 1
   claim is_sound_at(node, course, place)
   claim adds_just(old node, key, node)
+  claim grows_downward(old node, key, node, course)
 
   var gap = gap_for(node.keys, key)
   if node.is_leaf() { return node.keys.insert(gap, key) }
@@ -159,7 +178,8 @@ fn split_child(
 
   claim is_sound_at(parent, course, place)
   claim every key: Int { holds(parent, key) == holds(old parent, key) }
-  claim parent.keys == (old parent.keys)[..gap] + [parent.keys[gap]] + (old parent.keys)[gap..]
+  claim splits_one_child(old parent, gap, parent.keys, parent.children)
+  claim is_split((old parent).children[gap], split_at(parent.keys, parent.children, gap), course)
   claim parent.children[gap].keys.size < (old parent).children[gap].keys.size
   claim parent.children[gap + 1].keys.size < (old parent).children[gap].keys.size
 
@@ -174,7 +194,7 @@ fn split(node: Node, course: Course, heights: Heights, edit splits: List<Split>)
   proved require 2 * course.min_keys < node.keys.size <= course.max_keys + 1
   proved require node.is_leaf() or node.children.size == node.keys.size + 1
   claim result.keys.size == 1 and result.children.size == 2
-  claim course.allows(result.children[0].keys.size, result.children[1].keys.size)
+  claim is_split(node, split_at(result.keys, result.children, 0), course)
   claim every half in result.children { course.min_keys <= half.keys.size < node.keys.size }
   claim every key: Int { holds(result, key) == holds(node, key) }
   claim every low: Int?, high: Int? {

@@ -1,4 +1,5 @@
 // Compares two successive trees with the insertion that's claimed between them.
+import ./allowed { is_allowed }
 import ./course { Course }
 import ./definition { adds_just, holds, is_btree }
 import ./insertion { Insertion }
@@ -24,6 +25,7 @@ pub fn mistakes(before: Node, key: Int, after: Node, course: Course) -> List<Mis
   spec is_plausible =
     is_btree(after, course) and not holds(before, key) and adds_just(before, key, after)
   claim if result.is_empty() { is_plausible }
+  claim if result.is_empty() and is_btree(before, course) { is_allowed(before, key, after, course) }
   claim if is_plausible {
     every mistake in result { mistake is :wrong_splits(_) }
   }
@@ -59,6 +61,14 @@ pub fn correct_next(before: Node, key: Int, drawn: Node, course: Course) -> Inse
   claim (result is not none) == is_btree(before, course)
   claim if result is some(next) {
     is_btree(next.tree, course) and adds_just(before, key, next.tree)
+  }
+
+  claim if result is some(next) {
+    if holds(before, key) {
+      next.tree == before
+    } else {
+      is_allowed(before, key, next.tree, course)
+    }
   }
 
   if not shape.flaws(before, course).is_empty() { return none }
