@@ -2,8 +2,10 @@
 // those are allowed. So a drawing is a correct insertion exactly when it equals the result, and
 // there's no need to list every allowed tree, whose number grows exponentially with the height.
 import ./allowed {
-  follows_by_overflow, follows_early, grows_downward, grows_upward, is_allowed, left_half,
-  right_half, Halves, split_at, splits_one_child,
+  follows_by_overflow, follows_early, grows_downward, grows_upward, allowed_is_sound,
+  changes_one_child, fits_upward, is_new_root, upward_is_sound, downward_is_sound,
+  downward_split_is_sound, upward_split_is_sound, gap_of, splits_downward, splits_upward,
+  is_allowed, left_half, right_half, Halves, split_at, splits_one_child,
 }
 import ./course { Course }
 import ./definition {
@@ -11,6 +13,8 @@ import ./definition {
   rises_between, top_of,
 }
 import ./tree { Node }
+
+part proofs/insertion
 
 // A box that was split, and the position of the key that moved up.
 pub data Split { keys: List<Int>, cut: Int }
@@ -21,13 +25,16 @@ pub data Insertion { tree: Node, splits: List<Split> }
 type Heights = Map<Int, Int>
 
 // `halves` is what `node` becomes by one of the course's splits.
-spec fn is_split(node: Node, halves: Halves, course: Course) -> Bool {
+spec fn is_split(node: Node, halves: Halves, course: Course, heights: Heights) -> Bool {
   cut = halves.left.keys.size
   course.allows(cut, halves.right.keys.size)
     and cut < node.keys.size
     and halves.raised == node.keys[cut]
     and halves.left == left_half(node, cut)
     and halves.right == right_half(node, cut)
+    and every drawn: Int {
+      if singles_out(heights, node, drawn, course) { cut == drawn }
+    }
 }
 
 // `drawn` may be any tree at all.
@@ -36,9 +43,18 @@ pub fn closest_to(drawn: Node, before: Node, key: Int, course: Course) -> Insert
   claim is_btree(result.tree, course)
   claim adds_just(before, key, result.tree)
   claim is_allowed(before, key, result.tree, course)
+  claim if is_allowed(before, key, drawn, course) { result.tree == drawn }
 
   var heights = Heights()
   _ = record_heights(drawn, edit heights)
+  prove if is_allowed(before, key, drawn, course) {
+    shows(heights, drawn, leftmost_depth(drawn))
+  } by {
+    allowed_is_sound(before, key, drawn, course)
+    sound_tree_is_level(drawn, course, top_of(drawn))
+    sound_tree_is_shown(heights, drawn, course, top_of(drawn))
+  }
+
   match course.timing {
     :overflow => split_on_overflow(before, key, course, heights)
     :early => split_early(before, key, course, heights)
@@ -46,19 +62,44 @@ pub fn closest_to(drawn: Node, before: Node, key: Int, course: Course) -> Insert
       late = split_on_overflow(before, key, course, heights)
       early = split_early(before, key, course, heights)
       is_early_closer = drawn.boxes_not_in(early.tree).size < drawn.boxes_not_in(late.tree).size
-      if early.tree == drawn or is_early_closer { early } else { late }
+      if early.tree == drawn or (late.tree != drawn and is_early_closer) { early } else { late }
     }
   }
 }
 
 // Returns the height of `node`.
 fn record_heights(node: Node, edit heights: Heights) -> Int {
+  claim if is_level(node) { result == leftmost_depth(node) }
+  claim every key: Int {
+    if not holds(node, key) { heights.get(key) == (old heights).get(key) }
+  }
+
+  claim every key: Int {
+    if is_level(node) and holds(node, key) { is_recorded(heights, node, key) }
+  }
+
   var height = 0
-  for child in node.children {
+  for gap, child in node.children {
+    invariant if is_level(node) {
+      height == if gap == 0 { 0 } else { leftmost_depth(node) }
+    }
+
+    invariant every done in 0..gap, key: Int {
+      if is_level(node) and holds(node.children[done], key) { is_recorded(heights, node, key) }
+    }
+
     height = max(height, record_heights(child, edit heights) + 1)
   }
 
-  for key in node.keys { heights[key] = height }
+  spec below = heights
+  for at, key in node.keys {
+    invariant every other: Int {
+      heights.get(other) == if node.keys[..at].has(other) { some(height) } else { below.get(other) }
+    }
+
+    heights[key] = height
+  }
+
   height
 }
 
@@ -67,6 +108,9 @@ fn record_heights(node: Node, edit heights: Heights) -> Int {
 fn choose_cut(node: Node, course: Course, heights: Heights) -> Int {
   proved require node.keys.size > 2 * course.min_keys
   claim course.allows(result, node.keys.size - 1 - result)
+  claim every cut: Int {
+    if singles_out(heights, node, cut, course) { result == cut }
+  }
 
   cuts = course.cuts(node.keys.size)
   height = node.height()
@@ -82,10 +126,18 @@ fn split_on_overflow(before: Node, key: Int, course: Course, heights: Heights) -
   claim is_btree(result.tree, course)
   claim adds_just(before, key, result.tree)
   claim follows_by_overflow(before, key, result.tree, course)
+  claim every drawn: Node {
+    if follows_by_overflow(before, key, drawn, course)
+        and shows(heights, drawn, leftmost_depth(drawn)) {
+      result.tree == drawn
+    }
+  }
 
   var root = before, splits = List<Split>()
   insert_then_split(edit root, key, course, heights, edit splits, proof_only(top_of(root)))
+  spec grown = root
   if root.keys.size > course.max_keys { root = split(root, course, heights, edit splits) }
+  proof upward_root(before, key, grown, root, course, heights)
   Insertion { tree: root, splits }
 }
 
@@ -105,15 +157,19 @@ fn insert_then_split(
   claim is_sound_at(node, course, place)
   claim adds_just(old node, key, node)
   claim grows_upward(old node, key, node.keys, node.children, course)
+  claim follows_drawing_upward(old node, key, node, course, heights, place.height)
 
   gap = gap_for(node.keys, key)
   if node.is_leaf() { return node.keys.insert(gap, key) }
 
   spec below = place.below(node.keys, gap)
   insert_then_split(edit node.children[gap], key, course, heights, edit splits, proof_only(below))
+  spec grown = node
   if node.children[gap].keys.size > course.max_keys {
     split_child(edit node, gap, course, heights, edit splits, place)
   }
+
+  proof upward_step(old node, key, grown, node, course, heights, place)
 }
 
 fn split_early(before: Node, key: Int, course: Course, heights: Heights) -> Insertion {
@@ -122,9 +178,40 @@ fn split_early(before: Node, key: Int, course: Course, heights: Heights) -> Inse
   claim is_btree(result.tree, course)
   claim adds_just(before, key, result.tree)
   claim follows_early(before, key, result.tree, course)
+  claim every drawn: Node {
+    if follows_early(before, key, drawn, course) and shows(heights, drawn, leftmost_depth(drawn)) {
+      result.tree == drawn
+    }
+  }
 
   var root = before, splits = List<Split>()
   if root.keys.size == course.max_keys { root = split(root, course, heights, edit splits) }
+  prove every drawn: Node {
+    if follows_early(before, key, drawn, course) and shows(heights, drawn, leftmost_depth(drawn)) {
+      grows_downward(root, key, drawn, course) and leftmost_depth(drawn) == leftmost_depth(root)
+    }
+  } by {
+    if before.keys.size == course.max_keys {
+      downward_split_is_sound(
+        before,
+        key,
+        split_at(drawn.keys, drawn.children, 0),
+        course,
+        top_of(before),
+      )
+      downward_split(
+        before,
+        key,
+        split_at(root.keys, root.children, 0),
+        split_at(drawn.keys, drawn.children, 0),
+        course,
+        heights,
+      )
+    } else {
+      downward_is_sound(before, key, drawn, course, top_of(before))
+    }
+  }
+
   split_then_insert(edit root, key, course, heights, edit splits, proof_only(top_of(root)))
   Insertion { tree: root, splits }
 }
@@ -145,6 +232,7 @@ fn split_then_insert(
   claim is_sound_at(node, course, place)
   claim adds_just(old node, key, node)
   claim grows_downward(old node, key, node, course)
+  claim follows_drawing_downward(old node, key, node, course, heights, place.height)
 
   var gap = gap_for(node.keys, key)
   if node.is_leaf() { return node.keys.insert(gap, key) }
@@ -155,7 +243,28 @@ fn split_then_insert(
   }
 
   spec below = place.below(node.keys, gap)
+  spec roomy = node
   split_then_insert(edit node.children[gap], key, course, heights, edit splits, proof_only(below))
+  prove every drawn: Node {
+    if grows_downward(old node, key, drawn, course) and shows(heights, drawn, place.height) {
+      node == drawn
+    }
+  } by {
+    first = gap_of((old node).keys, key)
+    child = (old node).children[first]
+    if child.keys.size == course.max_keys {
+      downward_split(
+        child,
+        key,
+        split_at(roomy.keys, roomy.children, first),
+        split_at(drawn.keys, drawn.children, first),
+        course,
+        heights,
+      )
+    }
+
+    prove node.children[gap] == drawn.children[gap]
+  }
 }
 
 fn gap_for(keys: [Int], key: Int) -> Int { keys.find_where(other => other > key) else keys.size }
@@ -179,7 +288,12 @@ fn split_child(
   claim is_sound_at(parent, course, place)
   claim every key: Int { holds(parent, key) == holds(old parent, key) }
   claim splits_one_child(old parent, gap, parent.keys, parent.children)
-  claim is_split((old parent).children[gap], split_at(parent.keys, parent.children, gap), course)
+  claim is_split(
+    (old parent).children[gap],
+    split_at(parent.keys, parent.children, gap),
+    course,
+    heights,
+  )
   claim parent.children[gap].keys.size < (old parent).children[gap].keys.size
   claim parent.children[gap + 1].keys.size < (old parent).children[gap].keys.size
 
@@ -194,7 +308,7 @@ fn split(node: Node, course: Course, heights: Heights, edit splits: List<Split>)
   proved require 2 * course.min_keys < node.keys.size <= course.max_keys + 1
   proved require node.is_leaf() or node.children.size == node.keys.size + 1
   claim result.keys.size == 1 and result.children.size == 2
-  claim is_split(node, split_at(result.keys, result.children, 0), course)
+  claim is_split(node, split_at(result.keys, result.children, 0), course, heights)
   claim every half in result.children { course.min_keys <= half.keys.size < node.keys.size }
   claim every key: Int { holds(result, key) == holds(node, key) }
   claim every low: Int?, high: Int? {

@@ -1,5 +1,5 @@
 // Compares two successive trees with the insertion that's claimed between them.
-import ./allowed { is_allowed }
+import ./allowed { allowed_is_sound, is_allowed }
 import ./course { Course }
 import ./definition { adds_just, holds, is_btree }
 import ./insertion { Insertion }
@@ -25,9 +25,18 @@ pub fn mistakes(before: Node, key: Int, after: Node, course: Course) -> List<Mis
   spec is_plausible =
     is_btree(after, course) and not holds(before, key) and adds_just(before, key, after)
   claim if result.is_empty() { is_plausible }
-  claim if result.is_empty() and is_btree(before, course) { is_allowed(before, key, after, course) }
+  claim if is_btree(before, course) {
+    result.is_empty() == is_allowed(before, key, after, course)
+  } else {
+    result.is_empty() == is_plausible
+  }
+
   claim if is_plausible {
     every mistake in result { mistake is :wrong_splits(_) }
+  }
+
+  prove if is_btree(before, course) and is_allowed(before, key, after, course) { is_plausible } by {
+    allowed_is_sound(before, key, after, course)
   }
 
   var found = tree_mistakes(after, course) + key_mistakes(before.all_keys(), key, after.all_keys())
@@ -70,6 +79,8 @@ pub fn correct_next(before: Node, key: Int, drawn: Node, course: Course) -> Inse
       is_allowed(before, key, next.tree, course)
     }
   }
+
+  claim if result is some(next) and is_allowed(before, key, drawn, course) { next.tree == drawn }
 
   if not shape.flaws(before, course).is_empty() { return none }
   if before.all_keys().has(key) { return Insertion { tree: before, splits: [] } }

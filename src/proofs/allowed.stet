@@ -60,7 +60,7 @@ spec fn takes(node: Node, key: Int, course: Course, place: Place) -> Bool {
     and not holds(node, key)
 }
 
-proof fn upward_is_sound(
+pub proof fn upward_is_sound(
   node: Node,
   key: Int,
   keys: [Int],
@@ -92,7 +92,13 @@ proof fn upward_is_sound(
   }
 }
 
-proof fn upward_split_is_sound(node: Node, key: Int, halves: Halves, course: Course, place: Place) {
+pub proof fn upward_split_is_sound(
+  node: Node,
+  key: Int,
+  halves: Halves,
+  course: Course,
+  place: Place,
+) {
   require takes(node, key, course, place)
   require splits_upward(node, key, halves, course)
   claim is_grown_in_halves(node, key, halves, course, place)
@@ -115,7 +121,7 @@ proof fn upward_split_is_sound(node: Node, key: Int, halves: Halves, course: Cou
   )
 }
 
-proof fn downward_is_sound(node: Node, key: Int, after: Node, course: Course, place: Place) {
+pub proof fn downward_is_sound(node: Node, key: Int, after: Node, course: Course, place: Place) {
   require takes(node, key, course, place)
   require grows_downward(node, key, after, course)
   claim is_grown(node, key, after.keys, after.children, course, place)
@@ -140,7 +146,7 @@ proof fn downward_is_sound(node: Node, key: Int, after: Node, course: Course, pl
   }
 }
 
-proof fn downward_split_is_sound(
+pub proof fn downward_split_is_sound(
   node: Node,
   key: Int,
   after: Halves,
