@@ -1,5 +1,6 @@
 // Grades a whole file. Each step is judged from the student's own previous drawing, so that one
 // mistake isn't counted again in the steps after it.
+import ./allowed { is_allowed }
 import ./course { Course }
 import ./definition { adds_just, holds, is_btree }
 import ./drawing { Drawing }
@@ -27,6 +28,36 @@ pub data Graded {
   mistakes: List<Mistake>,
   verdict: Verdict,
   correction: Insertion? = none,
+}
+
+// The one verdict that a drawing can get. A tree is none if its drawing couldn't be read.
+spec fn verdict_due(heading: Heading, before: Node?, after: Node?, course: Course) -> Verdict {
+  drawn = after else return :drawing_problem
+  if heading is :insert(some(key)) and before is some(previous) {
+    if is_btree(previous, course) {
+      return if is_allowed(previous, key, drawn, course) { :correct } else { :mistake }
+    }
+
+    if holds(previous, key) or not adds_just(previous, key, drawn) { return :mistake }
+  }
+
+  if not is_btree(drawn, course) { return :mistake }
+
+  match heading {
+    :start => :correct
+    :insert(none) => :drawing_problem
+    :insert(some(_)) => :partly_checked
+  }
+}
+
+spec fn has_verdict_due(results: [Graded], at: Int, course: Course) -> Bool {
+  graded = results[at]
+  graded.verdict == verdict_due(
+    graded.section.heading,
+    tree_before(results, at),
+    tree_in(graded.reading),
+    course,
+  ) and (graded.verdict is :mistake) == not graded.mistakes.is_empty()
 }
 
 // What has to be true of a drawing that's called correct.
@@ -57,11 +88,20 @@ spec fn is_corrected_rightly(results: [Graded], at: Int, course: Course) -> Bool
 }
 
 spec fn tree_before(results: [Graded], at: Int) -> Node? {
-  if at > 0 and results[at - 1].reading is :clear(drawn) { drawn.tree } else { none }
+  if at > 0 { tree_in(results[at - 1].reading) } else { none }
+}
+
+spec fn tree_in(reading: Reading) -> Node? {
+  if reading is :clear(drawn) { drawn.tree } else { none }
 }
 
 // The first result is for the starting tree.
 pub fn grade(text: Str, course: Course) -> List<Graded> {
+  // Each section of the file is graded, in order, by what its own drawing shows.
+  claim result.map(graded => graded.section) == sheet.sections(text)
+  claim every graded in result { graded.reading == read_section(graded.section) }
+
+  claim every at in 0..result.size { has_verdict_due(result, at, course) }
   claim every at in 0..result.size { passes_rightly(result, at, course) }
   claim every at in 0..result.size { is_corrected_rightly(result, at, course) }
 
@@ -100,6 +140,10 @@ fn Reading.tree(self) -> Node? {
 }
 
 fn read_section(section: Section) -> Reading {
+  claim (result is :unclear(_)) == drawing.read failed _
+  claim if result is :clear(drawn) { last drawing.read returned found and found == drawn }
+  claim (result is :blank) == (section.rows.is_empty() and section.heading is :insert(_))
+
   if section.rows.is_empty() and section.heading is :insert(_) { return :blank }
 
   :clear(drawing.read(section.rows.map(row => row.text[..])) catch e {
@@ -109,7 +153,10 @@ fn read_section(section: Section) -> Reading {
 
 // `before` is none if the previous drawing couldn't be read.
 fn grade_section(section: Section, before: Node?, course: Course) -> Graded {
-  claim result.section.heading == section.heading and result.correction is none
+  claim result.section == section and result.correction is none
+  claim result.reading == read_section(section)
+  claim result.verdict == verdict_due(section.heading, before, tree_in(result.reading), course)
+  claim (result.verdict is :mistake) == not result.mistakes.is_empty()
   claim if result.verdict is :correct { may_pass(section.heading, result.reading, before, course) }
   claim if result.reading is not :clear(_) {
     result.verdict is :drawing_problem and result.mistakes.is_empty()

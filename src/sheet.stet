@@ -13,6 +13,10 @@ pub data Section { heading: Heading, line: Int, rows: List<SourceRow> }
 
 // The first section is always the start, which is blank if the file begins with a step.
 pub fn sections(text: Str) -> List<Section> {
+  // A starting tree passes with no insertion to check, so no step may be taken for one.
+  claim not result.is_empty()
+  claim every at, section in result { (section.heading is :start) == (at == 0) }
+
   var done = List<Section>(), current = Section { heading: :start, line: 1, rows: [] }
   for index, whole_line in text.lines() {
     (before_comment, comment) = whole_line.cut('#')
