@@ -85,6 +85,29 @@ spec fn is_corrected_rightly(results: [Graded], at: Int, course: Course) -> Bool
     and tree_before(results, at) is some(previous)
     and is_btree(correction.tree, course)
     and adds_just(previous, key, correction.tree)
+    and if holds(previous, key) {
+      correction.tree == previous
+    } else {
+      is_allowed(previous, key, correction.tree, course)
+        and verdict_due(results[at].section.heading, previous, correction.tree, course) is :correct
+    }
+}
+
+// A faulty step with a stated key, and a B-tree to insert it into.
+spec fn is_correctable(results: [Graded], at: Int, course: Course) -> Bool {
+  results[at].verdict is :mistake | :drawing_problem
+    and results[at].section.heading is :insert(some(_))
+    and tree_before(results, at) is some(previous)
+    and is_btree(previous, course)
+}
+
+// The first such step is owed a correction, and so is the first that's a mistake.
+spec fn is_owed_correction(results: [Graded], at: Int, course: Course) -> Bool {
+  is_correctable(results, at, course) and every earlier in 0..at {
+    if is_correctable(results, earlier, course) {
+      results[earlier].verdict is :drawing_problem and results[at].verdict is :mistake
+    }
+  }
 }
 
 spec fn tree_before(results: [Graded], at: Int) -> Node? {
@@ -104,6 +127,9 @@ pub fn grade(text: Str, course: Course) -> List<Graded> {
   claim every at in 0..result.size { has_verdict_due(result, at, course) }
   claim every at in 0..result.size { passes_rightly(result, at, course) }
   claim every at in 0..result.size { is_corrected_rightly(result, at, course) }
+  claim every at in 0..result.size {
+    (result[at].correction is not none) == is_owed_correction(result, at, course)
+  }
 
   // A drawing that can't be read is never counted as a mistake.
   claim every graded in result {
@@ -116,6 +142,16 @@ pub fn grade(text: Str, course: Course) -> List<Graded> {
   var corrected = List<Verdict>()
   for section in sheet.sections(text) {
     invariant before == tree_before(results, results.size)
+    invariant every at in 0..results.size {
+      (results[at].correction is not none) == is_owed_correction(results, at, course)
+    }
+
+    invariant corrected.has(:mistake) == any at in 0..results.size {
+      is_correctable(results, at, course) and results[at].verdict is :mistake
+    }
+
+    invariant (corrected.has(:mistake) or corrected.has(:drawing_problem))
+      == any at in 0..results.size { is_correctable(results, at, course) }
 
     var graded = grade_section(section, before, course)
 
@@ -129,7 +165,18 @@ pub fn grade(text: Str, course: Course) -> List<Graded> {
     }
 
     before = graded.reading.tree()
+    spec earlier = results
     results.push(graded)
+    prove every at in 0..earlier.size {
+      is_correctable(results, at, course) == is_correctable(earlier, at, course)
+    }
+
+    prove every at in 0..earlier.size {
+      is_owed_correction(results, at, course) == is_owed_correction(earlier, at, course)
+    }
+
+    prove (results[earlier.size].correction is not none)
+      == is_owed_correction(results, earlier.size, course)
   }
 
   results
