@@ -1,4 +1,6 @@
+import random
 import ./helpers { tree_of }
+import ./sketch { random_tree, sketch }
 
 fn troubles(rows: [Str]) -> Text {
   _ = read(rows) catch e {
@@ -37,4 +39,34 @@ test "each box but the top one has one line to it" {
 test "a very deep drawing is refused" {
   expect troubles(("[1]\n|\n".repeat(999) + "[1]").lines()) == ""
   expect troubles(("[1]\n|\n".repeat(1000) + "[1]").lines()) == "0:0 too_deep"
+}
+
+fn tree_in(rows: [Text]) -> Node? {
+  drawn = read(rows.map(row => row[..])) catch _ { return none }
+  drawn.tree
+}
+
+test "a clear drawing in any style is read as the tree that it shows" (seed: u64) {
+  var rng = random.new(seed)
+  for levels in 0..=3 {
+    root = random_tree(edit rng, levels)
+    rows = sketch(root, edit rng).rows()
+    expect tree_in(rows) == root
+
+    // A drawing tool has its own characters for lines.
+    expect tree_in(
+      rows.map(row => row.replace("/", "\u{2571}").replace("|", "│").replace(`\`, "\u{2572}"))
+    ) == root
+  }
+}
+
+test "a line that lacks any one of its strokes is unclear" (seed: u64) {
+  var rng = random.new(seed)
+  whole = sketch(random_tree(edit rng, 2), edit rng)
+  strokes = whole.ink.filter(mark => mark.c != '_')
+  for lost in rng.sample(strokes, min(strokes.size, 10)) {
+    var broken = copy whole
+    broken.ink.retain(mark => mark != lost)
+    expect tree_in(broken.rows()) is none
+  }
 }

@@ -38,6 +38,16 @@ table Outcome     | exit_code: u8 {
 }
 
 fn course_from(options: Options) -> Course {
+  // Settings are refused only if no split could leave each half its minimum, which is at least 1.
+  spec shared_out = if options.split is :overflow { options.max_keys } else { options.max_keys - 1 }
+  claim fails == (2 * (options.min_keys else 1) > shared_out)
+  claim if succeeds {
+    result.max_keys == options.max_keys
+      and result.min_keys == (options.min_keys else (shared_out / 2))
+      and result.timing == options.split
+      and result.promotion == options.promote
+  }
+
   half = smaller_half(options.max_keys, options.split)
   if half == 0 {
     fail cli.invalid("treegrade", "an early split needs --max-keys of at least 3")
@@ -51,8 +61,31 @@ fn course_from(options: Options) -> Course {
   Course { max_keys: options.max_keys, min_keys, timing: options.split, promotion: options.promote }
 }
 
+spec fn has_mistake(results: [Graded]) -> Bool {
+  any graded in results { graded.verdict is :mistake }
+}
+
+spec fn passes(results: [Graded]) -> Bool {
+  results.size > 1 and every graded in results { graded.verdict is :correct }
+}
+
+spec fn is_file_unread() -> Bool { io.reader_or_stdin failed _ or io.Reader.read_all failed _ }
+
+// What the exit code has to be, going by all the files that have been graded.
+spec fn fits_the_verdicts(exit_code: u8) -> Bool {
+  if any grading.grade(_, _) returned results { has_mistake(results) } {
+    exit_code == 1
+  } else if every grading.grade(_, _) returned results { passes(results) } {
+    exit_code == 0
+  } else {
+    exit_code == 3
+  }
+}
+
 // A file with no steps doesn't pass, since it's likely to be blank or in some other format.
 fn outcome_of(results: [Graded]) -> Outcome {
+  claim result.exit_code == if has_mistake(results) { 1 } else if passes(results) { 0 } else { 3 }
+
   if results.any(graded => graded.verdict is :mistake) { return :mistake }
 
   is_all_correct = results.size > 1 and results.all(graded => graded.verdict is :correct)
@@ -61,6 +94,11 @@ fn outcome_of(results: [Graded]) -> Outcome {
 
 // A file that can't be read is reported, and doesn't keep the others from being graded.
 fn grade_file(path: Path?, name: Str, course: Course, options: Options) -> Outcome {
+  claim if succeeds { (result is :error) == is_file_unread() }
+  claim if succeeds and result is not :error {
+    grading.grade.calls.size == 1 and fits_the_verdicts(result.exit_code)
+  }
+
   bytes = io.reader_or_stdin(path).read_all() catch e {
     Log.line("treegrade: {e}")
     return :error
@@ -81,6 +119,11 @@ fn grade_file(path: Path?, name: Str, course: Course, options: Options) -> Outco
 }
 
 fn grade_files(options: Options, course: Course) -> Outcome {
+  claim if succeeds { (result is :error) == is_file_unread() }
+  claim if succeeds and result is not :error {
+    grading.grade.calls.size == max(options.files.size, 1) and fits_the_verdicts(result.exit_code)
+  }
+
   if options.files.is_empty() { return grade_file(none, "-", course, options) }
 
   var highest = Outcome.all_correct
@@ -93,6 +136,15 @@ fn grade_files(options: Options, course: Course) -> Outcome {
 }
 
 fn main() -> u8 {
+  claim before grading.grade(_, course) {
+    any course_from(_) returned settings { course == settings }
+  }
+
+  claim after course_from(_) returned _ { grade_files called }
+  claim if grade_files called {
+    if is_file_unread() or grade_files failed _ { result == 2 } else { fits_the_verdicts(result) }
+  }
+
   options = cli.read<Options>("treegrade") catch e { return cli.report(e) }
   course = course_from(options) catch e { return cli.report(e) }
   outcome = grade_files(options, course) catch e {
