@@ -1,5 +1,6 @@
 import random
 import ./helpers { tree_of }
+import ./reader_model { tree_shown }
 import ./sketch { random_tree, sketch }
 
 fn troubles(rows: [Str]) -> Text {
@@ -68,5 +69,18 @@ test "a line that lacks any one of its strokes is unclear" (seed: u64) {
     var broken = copy whole
     broken.ink.retain(mark => mark != lost)
     expect tree_in(broken.rows()) is none
+  }
+}
+
+test "a smudged drawing is read just as the model reads it" (seed: u64) {
+  var rng = random.new(seed)
+  root = random_tree(edit rng, rng.between(1, 2))
+  whole = sketch(root, edit rng)
+  expect tree_shown(whole) == root
+
+  for _ in 0..10 {
+    var smudged = copy whole
+    for _ in 0..rng.between(1, 3) { smudged.smudge(edit rng) }
+    expect tree_in(smudged.rows()) == tree_shown(smudged)
   }
 }

@@ -1,4 +1,6 @@
 import ./page
+import ./reader_model { links_in }
+import ./sketch { Label, Outline, Sketch, inks }
 
 // Describes each line as "parent.gap>child", by the boxes' first keys, or else each problem as
 // "row:column trouble".
@@ -83,4 +85,59 @@ test "lines join the top and the bottom of a frame" {
     `| 10 |  | 30 |      [50]`,
     `+----+  +----+`,
   ]) == "20.0>10 20.1>30 20.2>50"
+}
+
+// Each line's parent, gap and child, or none if a line is unclear. The boxes are in reading order.
+fn links_traced(sketch: Sketch) -> List<(Int, Int, Int)>? {
+  rows = sketch.rows()
+  drawing = page.read(rows.map(row => row[..])) catch _ { panic("the boxes are readable") }
+  lines = trace(drawing) catch _ { return none }
+  lines.map(line => (line.start.box, line.start.gap, line.end_box)).sorted()
+}
+
+// A box with one key, which is written in `text` with the digit 1.
+fn box_at(top: Int, left: Int, text: Str) -> Outline {
+  first = text.find('1') else panic("the box has a key")
+  label = Label { key: 1, first, last: first + text.count("1") - 1 }
+  Outline { top, left, rows: [text.char_list()], labels: [label] }
+}
+
+// Tries every way of filling in `cells`, which are rows and columns.
+fn expect_model_agrees(boxes: [Outline], cells: [(Int, Int)]) {
+  for filling in 0..inks.size.pow(cells.size) {
+    var sketch = Sketch { boxes: copy boxes, width: 0 }
+    for at, (row, column) in cells {
+      sketch.write(row, column, inks[filling / inks.size.pow(at) % inks.size])
+    }
+
+    expected =
+      links_in(sketch).map(links => links.map(link => (link.parent, link.gap, link.child)).sorted())
+    expect (sketch.rows(), links_traced(sketch)) == (sketch.rows(), expected)
+  }
+}
+
+test "every stroke under a box starts where the model says" {
+  parent = box_at(0, 3, each("[1]", "[11]", "[111]", "[ 1 _]"))
+  column = each(0..11)
+  expect_model_agrees([parent, box_at(2, 0, "[1           ]")], [(1, column), (1, column + 1)])
+}
+
+test "every small scribble between two rows of boxes is traced as the model traces it" {
+  // Up to two blank columns between two boxes bring every kind of tie within reach.
+  apart = each(0..3)
+  wide = "[1         ]"
+  for boxes in [
+    [box_at(0, 0, "[1  ]"), box_at(0, 5 + apart, "[  1]"), box_at(3, 0, wide)],
+    [box_at(0, 0, wide), box_at(3, 0, "[1  ]"), box_at(3, 5 + apart, "[  1]")],
+  ] {
+    expect_model_agrees(boxes, [(1, 4), (1, 5), (1, 6), (2, 5), (2, 6)])
+    expect_model_agrees(boxes, [(1, 4), (1, 5), (2, 4), (2, 5), (2, 6)])
+  }
+}
+
+test "every small scribble beside a box is traced as the model traces it" {
+  middle = box_at(2, each(0, 1, 7, 8), "[1 ]")
+  boxes = [box_at(0, 0, "[1         ]"), middle, box_at(4, 0, "[1         ]")]
+  column = each(5, 6)
+  expect_model_agrees(boxes, [(1, column), (2, 5), (2, 6), (3, 5), (3, 6)])
 }

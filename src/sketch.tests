@@ -231,3 +231,32 @@ pub fn random_tree(edit rng: Rng, levels: Int) -> Node {
 
   node
 }
+
+// Writes a character of a line, or erases with a space. The boxes are left alone.
+pub fn Sketch.write(edit self, row: Int, column: Int, c: Char) {
+  if row < 0 or column < 0 or @boxes.any(box => box.covers(row, column)) { return }
+
+  @ink.retain(mark => (mark.row, mark.column) != (row, column))
+  if c != ' ' { @ink.push(Mark { row, column, c }) }
+}
+
+fn Outline.covers(self, row: Int, column: Int) -> Bool {
+  @top <= row <= @bottom() and @left <= column <= @right()
+}
+
+pub const inks = [' ', '/', '|', '\\', '_']
+
+// Makes one slip of the pen, on a line or near one.
+pub fn Sketch.smudge(edit self, edit rng: Rng) {
+  mark = rng.choice(@ink) else return
+  aside = mark.column + rng.between(-2, 2)
+  match rng.below(4) {
+    0 => @write(mark.row, mark.column, inks[rng.below(5)])
+    1 => @write(mark.row + rng.between(-1, 1), aside, inks[rng.below(5)])
+    2 => {
+      @write(mark.row, mark.column, ' ')
+      @write(mark.row, aside, mark.c)
+    }
+    else => for down in 0..rng.between(1, 4) { @write(mark.row + down, aside, mark.c) }
+  }
+}
