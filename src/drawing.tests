@@ -1,7 +1,7 @@
 import random
 import ./helpers { tree_of }
 import ./reader_model { tree_shown }
-import ./sketch { random_tree, sketch }
+import ./sketch { Label, Outline, Sketch, random_tree, sketch }
 
 fn troubles(rows: [Str]) -> Text {
   _ = read(rows) catch e {
@@ -82,5 +82,50 @@ test "a smudged drawing is read just as the model reads it" (seed: u64) {
     var smudged = copy whole
     for _ in 0..rng.between(1, 3) { smudged.smudge(edit rng) }
     expect tree_in(smudged.rows()) == tree_shown(smudged)
+  }
+}
+
+// Stands a row of boxes under one wide box, which has a key above some of them. A line comes down
+// on one side of that key's place, or sometimes on both or neither.
+fn comb(edit rng: random.Rng) -> Sketch {
+  count = rng.between(1, 7)
+  var root = Outline {
+    top: 0,
+    left: 0,
+    rows: ["[{" ".repeat(5 * count - 2)}]".char_list()],
+    labels: [],
+  }
+
+  var whole = Sketch { boxes: [], width: 5 * count }
+  spared = rng.below(count)
+  for at in 0..count {
+    middle = 5 * at + 2
+    if at != spared and rng.below(8) > 0 {
+      root.rows[0][middle] = '7'
+      root.labels.push(Label { key: 7, first: middle, last: middle })
+    }
+
+    label = Label { key: at, first: 2, last: 2 }
+    whole.boxes.push(Outline {
+      top: 2,
+      left: 5 * at,
+      rows: ["[ {at} ]".char_list()],
+      labels: [label],
+    })
+
+    roll = rng.below(16)
+    if roll <= 7 { whole.write(1, middle - 1, '|') }
+    if 7 <= roll < 15 { whole.write(1, middle + 1, '|') }
+  }
+
+  whole.boxes.insert(0, root)
+  whole
+}
+
+test "missing, doubled and misplaced lines are read just as the model reads them" (seed: u64) {
+  var rng = random.new(seed)
+  for _ in 0..10 {
+    whole = comb(edit rng)
+    expect tree_in(whole.rows()) == tree_shown(whole)
   }
 }

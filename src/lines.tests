@@ -1,6 +1,6 @@
 import ./page
 import ./reader_model { links_in }
-import ./sketch { Label, Outline, Sketch, inks }
+import ./sketch { Label, Mark, Outline, Sketch, inks }
 
 // Describes each line as "parent.gap>child", by the boxes' first keys, or else each problem as
 // "row:column trouble".
@@ -103,9 +103,9 @@ fn box_at(top: Int, left: Int, text: Str) -> Outline {
 }
 
 // Tries every way of filling in `cells`, which are rows and columns.
-fn expect_model_agrees(boxes: [Outline], cells: [(Int, Int)]) {
+fn expect_model_agrees(boxes: [Outline], cells: [(Int, Int)], ink: [Mark] = []) {
   for filling in 0..inks.size.pow(cells.size) {
-    var sketch = Sketch { boxes: copy boxes, width: 0 }
+    var sketch = Sketch { boxes: copy boxes, ink: copy ink, width: 0 }
     for at, (row, column) in cells {
       sketch.write(row, column, inks[filling / inks.size.pow(at) % inks.size])
     }
@@ -137,7 +137,8 @@ test "every small scribble between two rows of boxes is traced as the model trac
 
 test "every small scribble beside a box is traced as the model traces it" {
   middle = box_at(2, each(0, 1, 7, 8), "[1 ]")
+  line_to_middle = Mark { row: 1, column: middle.left + 2, c: '|' }
   boxes = [box_at(0, 0, "[1         ]"), middle, box_at(4, 0, "[1         ]")]
   column = each(5, 6)
-  expect_model_agrees(boxes, [(1, column), (2, 5), (2, 6), (3, 5), (3, 6)])
+  expect_model_agrees(boxes, [(1, column), (2, 5), (2, 6), (3, 5), (3, 6)], [line_to_middle])
 }

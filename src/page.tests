@@ -1,4 +1,6 @@
+import random
 import ./problems { Unreadable }
+import ./sketch { Sketch, outline }
 
 fn keys_in(text: Str) -> List<List<Int>> {
   read(text.lines()).boxes.map(box => box.keys.map(key => key.value))
@@ -49,4 +51,18 @@ test "a box may have a frame" {
 test "a frame has to be closed" {
   text = each("+--+", "+--+\n|12\n+--+", "+--+\n|12|\n+-+", "+--+\n|12|\n|34|\n+--+")
   expect problems_in(text)?.problems[0] == problem_at(0, 4, :broken_frame).problems[0]
+}
+
+test "a box with a hole anywhere in its outline can't be read" (keys: List<i8>, seed: u64) {
+  var rng = random.new(seed)
+  box = outline(keys.first_items(3).map(key => Int(key)), edit rng)
+  for row in 0..box.rows.size {
+    for column in 0..=box.right() {
+      if row == box.rows.size / 2 and 0 < column < box.right() { continue }
+
+      var holed = copy box
+      holed.rows[row][column] = ' '
+      expect problems_in(Sketch { boxes: [holed], width: 0 }.rows().join("\n")) is not none
+    }
+  }
 }

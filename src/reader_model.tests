@@ -87,8 +87,10 @@ fn edges_in(sketch: Sketch) -> Edges? {
     edges.tops.push(Edge { part: :box(at), row: box.top, low, high })
     edges.bottoms.push(Edge { part: :box(at), row: box.bottom() + 1, low, high })
     for (wall, way, gap) in [(box.left, -1, 0), (box.right(), 1, box.labels.size)] {
-      end = run_along(edit owners, box.bottom(), wall, way) else continue
-      edges.bottoms.push(point(:side(at, gap, wall + way), box.bottom() + 1, end))
+      for row in box.top..=box.bottom() {
+        end = run_along(edit owners, row, wall, way) else continue
+        edges.bottoms.push(point(:side(at, gap, wall + way), row + 1, end))
+      }
     }
   }
 

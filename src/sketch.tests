@@ -154,11 +154,11 @@ fn Sketch.start_line(edit self, gap: Int, edit rng: Rng) -> Pen {
   if (before is none or after is none) and rng.below(3) == 0 {
     (wall, way) = if before is none { (box.left, -1) } else { (box.right(), 1) }
     length = rng.between(3, 5)
-    for step in 1..=length {
-      @ink.push(Mark { row: box.bottom(), column: wall + way * step, c: '_' })
-    }
+    row = rng.between(box.top, box.bottom())
+    for step in 1..=length { @ink.push(Mark { row, column: wall + way * step, c: '_' }) }
 
     column = wall + way * length
+    for beside in row + 1..=box.bottom() { @ink.push(Mark { row: beside, column, c: '|' }) }
   }
 
   @ink.push(Mark { row: box.bottom() + 1, column, c })
