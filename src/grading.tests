@@ -1,6 +1,9 @@
+import random
 import ./helpers { course_of, tree_of }
 import ./layout
 import ./model { CoursePlan, allowed_trees, shuffled_keys }
+import ./reader_model { tree_shown }
+import ./sketch { sketch }
 
 // Each result's verdict, with a star if it comes with a correct tree.
 fn verdicts(text: Str) -> Text {
@@ -77,4 +80,31 @@ test "sliding a row of a correct drawing sideways never makes it a mistake" {
   rows[at] = " ".repeat(each(0..9)) + rows[at][4..]
   verdict = grade("{before}\ninsert 80\n{rows.join("\n")}", course_of(2))[1].verdict
   expect verdict is :correct | :drawing_problem
+}
+
+test "a student's own drawings pass, unless a smudge has made one unclear" (
+  plan: CoursePlan,
+  seed: u64,
+) {
+  var root = tree.empty(), text = "", rng = random.new(seed), expected: List<Verdict> = [:correct]
+  for key in shuffled_keys(14, seed) {
+    allowed = allowed_trees(root, key, plan.course())
+    root = allowed[rng.below(allowed.size)]
+    var drawn = sketch(root, edit rng)
+    if rng.below(3) == 0 { drawn.smudge(edit rng) }
+    text.add("insert {key}\n{drawn.rows().join("\n")}\n")
+
+    is_after_unclear = expected.last() is some(:drawing_problem)
+    expected.push(
+      if tree_shown(drawn) is none {
+        :drawing_problem
+      } else if is_after_unclear {
+        :partly_checked
+      } else {
+        :correct
+      }
+    )
+  }
+
+  expect grade(text, plan.course()).map(graded => graded.verdict) == expected
 }

@@ -62,3 +62,27 @@ test "exactly the model's trees are accepted" (plan: CoursePlan, seed: u64) {
     expect shape.flaws(before, course).is_empty()
   }
 }
+
+test "a drawing that lost a key from a leaf gets its own splits back" (
+  plan: CoursePlan,
+  seed: u64,
+) {
+  course = plan.course()
+  var before = tree.empty(), rng = random.new(seed)
+  for key in shuffled_keys(25, seed) {
+    allowed = allowed_trees(before, key, course)
+    meant = allowed[rng.below(allowed.size)]
+    var drawn = copy meant
+    lose_leaf_key(edit drawn, edit rng)
+    expect closest_to(drawn, before, key, course).tree == meant
+    before = meant
+  }
+}
+
+fn lose_leaf_key(edit node: Node, edit rng: random.Rng) {
+  if node.is_leaf() {
+    _ = node.keys.remove(rng.below(node.keys.size))
+  } else {
+    lose_leaf_key(edit node.children[rng.below(node.children.size)], edit rng)
+  }
+}

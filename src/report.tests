@@ -1,5 +1,9 @@
+import random
 import ./grading
 import ./helpers { course_of }
+import ./model { CoursePlan, allowed_trees, shuffled_keys }
+import ./sketch { random_tree, sketch }
+import ./tree
 
 fn report_on(text: Str) -> Text { annotated(grading.grade(text, course_of(2)), course_of(2)) }
 
@@ -75,5 +79,28 @@ test "any file gets a report" (pieces: List<Piece>, noise: Text) {
   for file in [text, text + noise] {
     expect report_on(file).lines().size >= file.lines().count(line => line == "insert 3")
     expect not summary_of(file).is_empty()
+  }
+}
+
+test "the tree that's printed for a faulty step passes when it's copied in" (
+  plan: CoursePlan,
+  seed: u64,
+) {
+  course = plan.course()
+  var rng = random.new(seed), before = tree.empty()
+  keys = shuffled_keys(rng.between(1, 30), seed)
+  for key in keys[1..] {
+    allowed = allowed_trees(before, key, course)
+    before = allowed[rng.below(allowed.size)]
+  }
+
+  start = "{sketch(before, edit rng).rows().join("\n")}\ninsert {keys[0]}\n"
+  unchanged = sketch(before, edit rng).rows().join("\n")
+  unrelated = sketch(random_tree(edit rng, 2), edit rng).rows().join("\n")
+  for faulty in ["", "[1", unchanged, unrelated] {
+    printed = annotated(grading.grade(start + faulty, course), course)
+    offer = printed.cut_text("A correct next tree:\n").1 else panic("no tree in\n{printed}")
+    copied = offer.lines().filter(line => line.starts_with("    ")).join("\n")
+    expect summary(grading.grade(start + copied, course)) == "1 of 1 step correct"
   }
 }
