@@ -2,10 +2,10 @@
 // those are allowed. So a drawing is a correct insertion exactly when it equals the result, and
 // there's no need to list every allowed tree, whose number grows exponentially with the height.
 import ./allowed {
-  follows_by_overflow, follows_early, grows_downward, grows_upward, allowed_is_sound,
-  changes_one_child, fits_upward, is_new_root, upward_is_sound, downward_is_sound,
-  downward_split_is_sound, upward_split_is_sound, gap_of, splits_downward, splits_upward,
-  is_allowed, left_half, right_half, Halves, split_at, splits_one_child,
+  Halves, allowed_is_sound, changes_one_child, downward_is_sound, downward_split_is_sound,
+  fits_upward, follows_by_overflow, follows_early, gap_of, grows_downward, grows_upward, is_allowed,
+  is_new_root, left_half, right_half, split_at, splits_downward, splits_one_child, splits_upward,
+  upward_is_sound, upward_split_is_sound,
 }
 import ./course { Course }
 import ./definition {
@@ -24,7 +24,8 @@ pub data Insertion { tree: Node, splits: List<Split> }
 // How far above the leaves each key was drawn.
 type Heights = Map<Int, Int>
 
-// `halves` is what `node` becomes by one of the course's splits.
+// `halves` is what `node` becomes by one of the course's splits, which is the drawn one if
+// `heights` singles one out.
 spec fn is_split(node: Node, halves: Halves, course: Course, heights: Heights) -> Bool {
   cut = halves.left.keys.size
   course.allows(cut, halves.right.keys.size)
@@ -80,10 +81,6 @@ fn record_heights(node: Node, edit heights: Heights) -> Int {
 
   var height = 0
   for gap, child in node.children {
-    invariant if is_level(node) {
-      height == if gap == 0 { 0 } else { leftmost_depth(node) }
-    }
-
     invariant every done in 0..gap, key: Int {
       if is_level(node) and holds(node.children[done], key) { is_recorded(heights, node, key) }
     }
@@ -186,32 +183,7 @@ fn split_early(before: Node, key: Int, course: Course, heights: Heights) -> Inse
 
   var root = before, splits = List<Split>()
   if root.keys.size == course.max_keys { root = split(root, course, heights, edit splits) }
-  prove every drawn: Node {
-    if follows_early(before, key, drawn, course) and shows(heights, drawn, leftmost_depth(drawn)) {
-      grows_downward(root, key, drawn, course) and leftmost_depth(drawn) == leftmost_depth(root)
-    }
-  } by {
-    if before.keys.size == course.max_keys {
-      downward_split_is_sound(
-        before,
-        key,
-        split_at(drawn.keys, drawn.children, 0),
-        course,
-        top_of(before),
-      )
-      downward_split(
-        before,
-        key,
-        split_at(root.keys, root.children, 0),
-        split_at(drawn.keys, drawn.children, 0),
-        course,
-        heights,
-      )
-    } else {
-      downward_is_sound(before, key, drawn, course, top_of(before))
-    }
-  }
-
+  proof downward_root(before, key, root, course, heights)
   split_then_insert(edit root, key, course, heights, edit splits, proof_only(top_of(root)))
   Insertion { tree: root, splits }
 }
@@ -245,26 +217,7 @@ fn split_then_insert(
   spec below = place.below(node.keys, gap)
   spec roomy = node
   split_then_insert(edit node.children[gap], key, course, heights, edit splits, proof_only(below))
-  prove every drawn: Node {
-    if grows_downward(old node, key, drawn, course) and shows(heights, drawn, place.height) {
-      node == drawn
-    }
-  } by {
-    first = gap_of((old node).keys, key)
-    child = (old node).children[first]
-    if child.keys.size == course.max_keys {
-      downward_split(
-        child,
-        key,
-        split_at(roomy.keys, roomy.children, first),
-        split_at(drawn.keys, drawn.children, first),
-        course,
-        heights,
-      )
-    }
-
-    prove node.children[gap] == drawn.children[gap]
-  }
+  proof downward_step(old node, key, roomy, gap, node, course, heights, place)
 }
 
 fn gap_for(keys: [Int], key: Int) -> Int { keys.find_where(other => other > key) else keys.size }

@@ -85,10 +85,8 @@ pub proof fn upward_is_sound(
       course,
       below,
     )
-    changed_child_is_sound(node, key, gap, keys, children, course, place)
   } else {
     upward_split_is_sound(node.children[gap], key, split_at(keys, children, gap), course, below)
-    split_child_is_sound(node, key, gap, keys, children, course, place)
   }
 }
 
@@ -133,7 +131,6 @@ pub proof fn downward_is_sound(node: Node, key: Int, after: Node, course: Course
   below = place.below(node.keys, gap)
   if node.children[gap].keys.size < course.max_keys {
     downward_is_sound(node.children[gap], key, after.children[gap], course, below)
-    changed_child_is_sound(node, key, gap, after.keys, after.children, course, place)
   } else {
     downward_split_is_sound(
       node.children[gap],
@@ -166,28 +163,6 @@ pub proof fn downward_split_is_sound(
   } else {
     downward_is_sound(halves.right, key, after.right, course, place.right_of(after.raised))
   }
-}
-
-proof fn changed_child_is_sound(
-  node: Node,
-  key: Int,
-  gap: Int,
-  keys: [Int],
-  children: [Node],
-  course: Course,
-  place: Place,
-) {
-  require is_sound_at(node, course, place) and changes_one_child(node, gap, keys, children)
-  require is_grown(
-    node.children[gap],
-    key,
-    children[gap].keys,
-    children[gap].children,
-    course,
-    place.below(node.keys, gap),
-  )
-  require children[gap].keys.size <= course.max_keys
-  claim is_grown(node, key, keys, children, course, place)
 }
 
 proof fn split_child_is_sound(

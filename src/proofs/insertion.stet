@@ -84,15 +84,7 @@ type Key = Int where Int.min_value() <= it <= Int.max_value()
 // A box as it was before it split, which may be larger than any that's drawn.
 spec data Whole { keys: List<Key>, children: List<Node> }
 
-spec fn whole_of(node: Node) -> Whole { Whole { keys: node.keys, children: node.children } }
-
-spec fn rejoined(halves: Halves) -> Whole {
-  Whole {
-    keys: halves.left.keys + [halves.raised] + halves.right.keys,
-    children: halves.left.children + halves.right.children,
-  }
-}
-
+// `node` may grow into `drawn`, and `heights` is right about all that's below its top box.
 spec fn is_drawn_growth(
   node: Node,
   key: Int,
@@ -122,6 +114,8 @@ spec fn follows_drawing_upward(
   }
 }
 
+// `grown` is `node` once its child has taken the key, and `after` once that child has split, if it
+// had to.
 proof fn upward_step(
   node: Node,
   key: Int,
@@ -159,17 +153,7 @@ proof fn upward_step(
       drawn.keys == after.keys and drawn.children == after.children
     }
   } by {
-    if drawn.keys.size == node.keys.size {
-      upward_fit(
-        node.children[gap],
-        key,
-        grown.children[gap],
-        drawn.children[gap],
-        course,
-        heights,
-        place.height - 1,
-      )
-    } else {
+    if drawn.keys.size != node.keys.size {
       upward_split(
         node.children[gap],
         key,
@@ -207,7 +191,6 @@ proof fn upward_root(
   } by {
     if fits_upward(before, key, drawn, course) {
       upward_is_sound(before, key, drawn.keys, drawn.children, course, top_of(before))
-      upward_fit(before, key, grown, drawn, course, heights, leftmost_depth(before))
     } else {
       upward_split_is_sound(
         before,
@@ -216,25 +199,8 @@ proof fn upward_root(
         course,
         top_of(before),
       )
-      upward_split(before, key, grown, split_at(drawn.keys, drawn.children, 0), course, heights)
     }
   }
-}
-
-proof fn upward_fit(
-  node: Node,
-  key: Int,
-  grown: Node,
-  drawn: Node,
-  course: Course,
-  heights: Heights,
-  height: Int,
-) {
-  require follows_drawing_upward(node, key, grown, course, heights, height)
-  require fits_upward(node, key, drawn, course) and shows(heights, drawn, height)
-  claim grown == drawn
-
-  prove is_drawn_growth(node, key, whole_of(drawn), course, heights, height)
 }
 
 proof fn upward_split(
@@ -257,8 +223,7 @@ proof fn upward_split(
     if is_split(grown, halves, course, heights) { halves == drawn }
   }
 
-  prove is_drawn_growth(node, key, rejoined(drawn), course, heights, height)
-  prove grown.keys == rejoined(drawn).keys and grown.children == rejoined(drawn).children
+  // The halves' keys were drawn at this height and the raised key above it, which settles the cut.
   prove singles_out(heights, grown, drawn.left.keys.size, course)
 }
 
@@ -276,7 +241,6 @@ spec fn follows_drawing_downward(
   }
 }
 
-// After an early split, the key's half only gains keys, so just one key of the box is higher up.
 proof fn downward_split(
   node: Node,
   key: Int,
@@ -298,22 +262,103 @@ proof fn downward_split(
     grows_downward(halves.right, key, drawn.right, course) and halves.left == drawn.left
   }
 
-  cut = node.keys.find(drawn.raised) else return
-  if key < drawn.raised {
-    keys_stay(left_half(node, cut), key, drawn.left, course)
-  } else {
-    keys_stay(right_half(node, cut), key, drawn.right, course)
-  }
-
-  prove every at in 0..cut { drawn.left.keys.has(left_half(node, cut).keys[at]) }
-  prove every at in cut + 1..node.keys.size {
-    drawn.right.keys.has(right_half(node, cut).keys[at - cut - 1])
-  }
-
-  prove singles_out(heights, node, cut, course)
+  // After an early split a half only gains keys, so just one key of the box was drawn higher up.
+  prove node.keys.find(drawn.raised) is some(cut) and singles_out(heights, node, cut, course)
 }
 
-proof fn keys_stay(node: Node, key: Int, after: Node, course: Course) {
-  require grows_downward(node, key, after, course)
-  claim every own in node.keys { after.keys.has(own) }
+// `roomy` is `node` once its child has split, if it had to, and the key then went into `gap`.
+proof fn downward_step(
+  node: Node,
+  key: Int,
+  roomy: Node,
+  gap: Int,
+  after: Node,
+  course: Course,
+  heights: Heights,
+  place: Place,
+) {
+  spec first = gap_of(node.keys, key)
+
+  require is_sound_at(node, course, place) and not node.children.is_empty()
+  require if node.children[first].keys.size == course.max_keys {
+    splits_one_child(node, first, roomy.keys, roomy.children)
+      and is_split(
+        node.children[first],
+        split_at(roomy.keys, roomy.children, first),
+        course,
+        heights,
+      )
+      and gap == if key < roomy.keys[first] { first } else { first + 1 }
+  } else {
+    roomy == node and gap == first
+  }
+
+  require changes_one_child(roomy, gap, after.keys, after.children)
+  require follows_drawing_downward(
+    roomy.children[gap],
+    key,
+    after.children[gap],
+    course,
+    heights,
+    place.height - 1,
+  )
+
+  claim follows_drawing_downward(node, key, after, course, heights, place.height)
+
+  prove every drawn: Node {
+    if grows_downward(node, key, drawn, course) and shows(heights, drawn, place.height) {
+      after == drawn
+    }
+  } by {
+    child = node.children[first]
+    if child.keys.size == course.max_keys {
+      downward_split(
+        child,
+        key,
+        split_at(roomy.keys, roomy.children, first),
+        split_at(drawn.keys, drawn.children, first),
+        course,
+        heights,
+      )
+    }
+
+    prove after.children[gap] == drawn.children[gap]
+  }
+}
+
+proof fn downward_root(before: Node, key: Int, root: Node, course: Course, heights: Heights) {
+  require is_btree(before, course) and not holds(before, key)
+  require if before.keys.size == course.max_keys {
+    is_new_root(root)
+      and is_split(before, split_at(root.keys, root.children, 0), course, heights)
+      and leftmost_depth(root) == leftmost_depth(before) + 1
+  } else {
+    root == before
+  }
+
+  claim every drawn: Node {
+    if follows_early(before, key, drawn, course) and shows(heights, drawn, leftmost_depth(drawn)) {
+      grows_downward(root, key, drawn, course) and leftmost_depth(drawn) == leftmost_depth(root)
+    }
+  } by {
+    if before.keys.size == course.max_keys {
+      downward_split_is_sound(
+        before,
+        key,
+        split_at(drawn.keys, drawn.children, 0),
+        course,
+        top_of(before),
+      )
+      downward_split(
+        before,
+        key,
+        split_at(root.keys, root.children, 0),
+        split_at(drawn.keys, drawn.children, 0),
+        course,
+        heights,
+      )
+    } else {
+      downward_is_sound(before, key, drawn, course, top_of(before))
+    }
+  }
 }
