@@ -136,10 +136,15 @@ fn grade_files(options: Options, course: Course) -> Outcome {
 }
 
 fn main() -> u8 {
+  claim before course_from(options) {
+    any cli.read<Options>(_, _, _, _, _) returned given { identical(options, given) }
+  }
+
   claim before grading.grade(_, course) {
     any course_from(_) returned settings { course == settings }
   }
 
+  claim cli.read<Options> failed _ or course_from called
   claim after course_from(_) returned _ { grade_files called }
   claim if grade_files called {
     if is_file_unread() or grade_files failed _ { result == 2 } else { fits_the_verdicts(result) }
