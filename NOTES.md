@@ -19,6 +19,8 @@
 - A correct next tree needs a readable B-tree before it and a stated key. If the first faulty step lacks those, the next faulty step that has them gets it.
 - The correct next tree keeps whichever of the student's choices of split were allowed.
 - A box with the wrong number of lines down is a mistake. The right number, with two from one gap, is a drawing problem.
+- Two pieces of a line only join if each is the nearest thing to the other.
+- Underscores may leave a frame from any of its three rows. They start in the gap at that end.
 - Passing keys to a neighbor in place of a split is a mistake.
 - A drawing is read in three stages: boxes, lines, and then how they connect. Only the first stage that has problems is reported.
 - Depth goes by lines, not by rows on the page. The root is at depth 0, and leaves are compared with the leftmost one.
