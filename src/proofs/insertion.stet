@@ -321,8 +321,6 @@ proof fn downward_step(
         heights,
       )
     }
-
-    prove after.children[gap] == drawn.children[gap]
   }
 }
 
