@@ -60,12 +60,12 @@ The proofs of grading begin with the trees that were read from the drawings, and
 Proved, for any trees and settings:
 - **Every allowed split is accepted, and no other.** After a B-tree, a readable step with a stated key is correct if the course's insertion can give its tree, and is otherwise a mistake.
 - A step is only called correct if it keeps all the earlier keys and adds exactly the stated one, its keys are in order, every box is within the course's limits with one child for each gap, and its leaves are at one depth. The starting tree is correct exactly when it's a readable B-tree.
-- A step is "partly checked" exactly when it has a stated key and is a B-tree, but the drawing before it is unreadable, or isn't a B-tree. In that last case it also has to add just the stated key to the earlier ones.
+- A step is "partly checked" exactly when it has a stated key and is a B-tree, but the drawing before it is unreadable, or isn't a B-tree. In that last case the stated key also has to be new, and the only change to the keys.
 - A drawing that's found unreadable gets a drawing problem, and no mistake. Every step that's found in the file gets a verdict.
 - Of the faulty steps that have a stated key and follow a readable B-tree, the first is offered a tree, and so is the first that's a mistake. No other step is.
 - An offered tree comes from the previous one by the course's insertion, so it's a B-tree with the right keys, and it would pass. If the key was already there, it's the previous tree.
 - Once the command line is parsed, its settings are the ones that are used, and are refused only if no split could meet them.
-- With settings that are accepted, the exit code is 2 if a file can't be read or writing the report fails. Otherwise it's 1 if any drawing is a mistake, 0 if every file has a step and all its drawings are correct, and else 3.
+- With settings that are accepted, the exit code is 2 if a file can't be read or writing the report fails. Otherwise it's 1 if any drawing is a mistake, 0 if every file has a step and all its drawings are correct, and else 3. (A closed pipe stops the program before that, with 141.)
 
 Only tested:
 - **Reading the drawings, including which lines count as unclear.** Generated drawings in a student's style, with frames, any separators, uneven spacing and long, bent lines, have to be read as the tree that they show. Smudged ones, and every small scribble in a few places, have to be read or refused just as a separate, slow model says.
