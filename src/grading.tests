@@ -41,6 +41,13 @@ test "a step with no key can't pass, but the next one can" {
   expect verdicts("insert one\n[1]\ninsert 2\n[1 2]") == "correct drawing_problem correct"
 }
 
+test "a drawing that shares its line with \"insert\" is a drawing problem" {
+  expect verdicts("[10 20]  insert 30\n[30]") == "drawing_problem"
+  expect verdicts("Start: [10], insert 30\n[10 30]") == "drawing_problem"
+  expect verdicts("[1 2]\ninsert 3\n  [2]\n /   \\  <- after insert 3\n[1] [3]")
+    == "correct drawing_problem*"
+}
+
 test "any run of allowed steps passes" (plan: CoursePlan, seed: u64) {
   var root = tree.empty(), text = ""
   for at, key in shuffled_keys(25, seed) {
