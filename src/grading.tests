@@ -3,7 +3,7 @@ import ./helpers { course_of, tree_of }
 import ./layout
 import ./model { CoursePlan, allowed_trees, shuffled_keys }
 import ./reader_model { tree_shown }
-import ./sketch { sketch }
+import ./sketch { random_tree, sketch }
 
 // Each result's verdict, with a star if it comes with a correct tree.
 fn verdicts(text: Str) -> Text {
@@ -46,6 +46,20 @@ test "a drawing that shares its line with \"insert\" is a drawing problem" {
   expect verdicts("Start: [10], insert 30\n[10 30]") == "drawing_problem"
   expect verdicts("[1 2]\ninsert 3\n  [2]\n /   \\  <- after insert 3\n[1] [3]")
     == "correct drawing_problem*"
+}
+
+test "no row of a drawing is lost, whatever is written beside it" (seed: u64) {
+  var rng = random.new(seed)
+  rows = sketch(random_tree(edit rng, rng.below(3)), edit rng).rows()
+  for at in 0..rows.size {
+    for remark in ["insert 7", "<- Insert: 7", "insert here", "start", "root"] {
+      var remarked = copy rows
+      remarked[at] = "{rows[at]}  {remark}"
+      results = grade(remarked.join("\n"), course_of(2))
+      expect results.map(graded => graded.section.rows.map(row => row.text)) == [remarked]
+      expect results[0].verdict is :drawing_problem
+    }
+  }
 }
 
 test "any run of allowed steps passes" (plan: CoursePlan, seed: u64) {
