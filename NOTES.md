@@ -24,7 +24,8 @@
 - Passing keys to a neighbor in place of a split is a mistake.
 - A drawing is read in three stages: boxes, lines, and then how they connect. Only the first stage that has problems is reported.
 - Depth goes by lines, not by rows on the page. The root is at depth 0, and leaves are compared with the leftmost one.
-- Any line with the word `insert` is a heading, as in `Step 2: Insert 30`. The first drawing may have the heading `start`.
+- A line with the word `insert` is a heading, as in `Step 2: Insert 30`. The first drawing may have the heading `start`.
+- But if the text before `insert` begins like a line or a frame, or has brackets with no letter in them, the line is a row of a drawing, and its words are a drawing problem.
 - A heading without exactly one key, a step with no drawing and a file with no steps count as drawing problems.
 - Keys fit in 64 bits, and a comma always separates two keys.
 - A drawing of more than 1,000 levels, which can't be a B-tree, is a drawing problem.

@@ -33,7 +33,7 @@ Part of that report:
 
 ## Writing a file
 
-Draw the starting tree, or nothing for an empty one. Then for each step write `insert KEY` and draw the tree after it. `#` begins a comment.
+Draw the starting tree, or nothing for an empty one. Then for each step write `insert KEY` on a line of its own, and draw the tree after it. `#` begins a comment.
 
        __[20 40]__
       /     |     \

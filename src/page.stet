@@ -1,4 +1,5 @@
 // Finds the boxes and keys in a drawing, and sets them apart from the characters of its lines.
+import unicode
 import ./problems { Problem, Span, Trouble, fail_if_any }
 
 pub data Key { value: Int, span: Span }
@@ -46,6 +47,17 @@ table plain(c: Char) -> Char {
   '\u{2571}'                             => '/'  // box-drawing diagonals
   '\u{2572}'                             => '\\'
   else                                   => c
+}
+
+// Whether some text begins with a line or a frame, or has a box in it. Brackets with a letter
+// between them, as in "[Step 2]", aren't taken for a box.
+pub fn has_drawing(text: Str) -> Bool {
+  cells = text.trim_start().char_list().map(c => plain(c))
+  if cells is ['/' | '|' | '\\' | '_', ..] | ['+', '-', ..] { return true }
+
+  cells.split_where(c => c == '[')[1..].any(opened => {
+    not opened[..end_of_run(opened, 0, c => c != ']')].any(c => unicode.is_letter(c))
+  })
 }
 
 pub fn read(lines: [Str]) -> Page {

@@ -97,7 +97,7 @@ pub fn summary(results: [Graded]) -> Text {
   steps = results[1..]
   var parts = List<Text>()
   if steps.is_empty() {
-    parts.push("no steps, since no line says \"insert KEY\"")
+    parts.push("no steps, since no heading says \"insert KEY\"")
   } else {
     correct = steps.count(graded => graded.verdict is :correct)
     parts.push("{correct.with_commas()} of {steps.size.with_noun("step", "steps")} correct")

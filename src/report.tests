@@ -53,7 +53,7 @@ test "the summary counts each kind of step" {
   expect summary_of("insert 1\n[2]\ninsert 3\n[\ninsert 4\n[4]")
     == "0 of 3 steps correct, 1 with a mistake, 1 with a drawing problem, 1 partly checked"
   expect summary_of("[2 1]")
-    == "no steps, since no line says \"insert KEY\", a mistake in the starting tree"
+    == "no steps, since no heading says \"insert KEY\", a mistake in the starting tree"
 }
 
 table Piece | text: Str {

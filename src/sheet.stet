@@ -1,5 +1,6 @@
 // Divides a student's file into the starting tree and the steps.
 import unicode
+import ./page
 
 pub type Heading =
   | start
@@ -24,7 +25,9 @@ pub fn sections(text: Str) -> List<Section> {
     if content.is_empty() and (comment is not none or current.rows.is_empty()) { continue }
 
     words = unicode.words(content.lower_ascii().replace(":", " ")).map(word => copy word)
-    if words.find("insert") is some(at) {
+
+    // A heading's label is ignored, so part of a drawing mustn't be taken for one.
+    if words.find("insert") is some(at) and not page.has_drawing(words[..at].join(" ")) {
       done.push(without_trailing_blanks(current))
       key = if words[at + 1..] is [word] { word.replace("\u{2212}", "-").to_int() } else { none }
       current = Section { heading: :insert(key), line: index + 1, rows: [] }

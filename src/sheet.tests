@@ -25,6 +25,15 @@ test "a heading may have a label, capitals and colons" {
   expect headings(heading) == [:start, :insert(-3)]
 }
 
+test "a label may have brackets and strokes, if it doesn't look like a drawing" {
+  label = each("[Step 2]", "[5 pts]", "2/5", "Q1 |", "2)", "+", "---")
+  expect headings("{label} insert 3") == [:start, :insert(3)]
+}
+
+test "a line with a box before \"insert\" isn't a heading" {
+  expect headings("{each("[]", "[1 2", "Given [1, 2],", "[a] [1]")} insert 3") == [:start]
+}
+
 test "a heading needs exactly one key" {
   expect headings(each("insert", "insert x", "insert 1 2", "insert 1, 2"))
     == [:start, :insert(none)]
