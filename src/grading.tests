@@ -62,6 +62,14 @@ test "no row of a drawing is lost, whatever is written beside it" (seed: u64) {
   }
 }
 
+test "a step whose lines cross is a drawing problem" {
+  rows: List<Text> = each(
+    [`[20]`, `\   \`, ` \___\______`, `      \     \`, `     [10]  [30]`],
+    [` [ 20]`, ` \   /`, `  \ /`, `  / \`, ` /   \`, `[10] [30]`],
+  )
+  expect verdicts("[10 20]\ninsert 30\n{rows.join("\n")}") == "correct drawing_problem*"
+}
+
 test "any run of allowed steps passes" (plan: CoursePlan, seed: u64) {
   var root = tree.empty(), text = ""
   for at, key in shuffled_keys(25, seed) {
