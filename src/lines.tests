@@ -142,3 +142,56 @@ test "every small scribble beside a box is traced as the model traces it" {
   column = each(5, 6)
   expect_model_agrees(boxes, [(1, column), (2, 5), (2, 6), (3, 5), (3, 6)], [line_to_middle])
 }
+
+// The straight lines that can be drawn. `step` is how many columns each row is from the one above,
+// or for underscores, which way they run.
+table Slope     | c: Char | step: Int {
+  down          | '|'     | 0
+  stairs_left   | '|'     | -1
+  stairs_right  | '|'     | 1
+  steep_left    | '/'     | 0
+  left          | '/'     | -1
+  shallow_left  | '/'     | -2
+  steep_right   | '\\'    | 0
+  right         | '\\'    | 1
+  shallow_right | '\\'    | 2
+  across_left   | '_'     | -1
+  across_right  | '_'     | 1
+}
+
+// A line from row 1 to row 7, which passes `middle` on row 4.
+fn straight_line(slope: Slope, middle: Int) -> List<Mark> {
+  if slope.c != '_' {
+    return List.filled_by(7, at => {
+      Mark { row: at + 1, column: middle + slope.step * (at - 3), c: slope.c }
+    })
+  }
+
+  List.filled_by(4, at => Mark { row: at + 1, column: middle - 5 * slope.step, c: '|' })
+    + List.filled_by(10, at => Mark { row: 4, column: middle + (at - 4) * slope.step, c: '_' })
+    + List.filled_by(3, at => Mark { row: at + 5, column: middle + 6 * slope.step, c: '|' })
+}
+
+fn is_traced(ink: [Mark]) -> Bool {
+  wide = "[1{" ".repeat(30)}]"
+  var sketch = Sketch { boxes: [box_at(0, 0, wide), box_at(8, 0, wide)], width: 0 }
+  for mark in ink { sketch.write(mark.row, mark.column, mark.c) }
+  links_traced(sketch) is not none
+}
+
+test "two straight lines that cross are unclear, wherever they meet" {
+  (under, over) = (each(Slope.all), each(Slope.all))
+
+  // These look just the same as two lines that run side by side for a while.
+  if under.c == over.c and under.c != '_' and (under.step - over.step).abs() == 2 { return }
+
+  first = straight_line(under, 16)
+  for middle in 12..=20 {
+    second = straight_line(over, middle)
+    expect is_traced(first) and is_traced(second)
+
+    apart_at_top = first[0].column - second[0].column
+    apart_at_bottom = first[first.size - 1].column - second[second.size - 1].column
+    if apart_at_top * apart_at_bottom < 0 { expect not is_traced(first + second) }
+  }
+}
