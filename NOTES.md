@@ -20,6 +20,7 @@
 - The correct next tree keeps whichever of the student's choices of split were allowed.
 - A box with the wrong number of lines down is a mistake. The right number, with two from one gap, is a drawing problem.
 - Two pieces of a line only join if each is the nearest thing to the other.
+- Two lines are taken to cross if underscores run through a stroke, or if they close in and then part within a column of each other's next piece, as `\ /` does over `/ \`. Lines that run side by side aren't.
 - Underscores may leave a frame from any of its three rows. They start in the gap at that end.
 - Passing keys to a neighbor in place of a split is a mistake.
 - A drawing is read in three stages: boxes, lines, and then how they connect. Only the first stage that has problems is reported.

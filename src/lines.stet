@@ -18,9 +18,12 @@ pub data Line { start: Start, end_box: Int }
 // A stretch of a boundary between rows, where a box or a line meets it.
 data Contact<T> { low: Int, high: Int, owner: T }
 
+// Which way a piece of a line goes as it comes down: -1 is to the left, and 1 to the right.
+type Lean = Int where -1 <= it <= 1
+
 // A line has no start if a problem was reported further up.
-type Above = box(Int) | line(start: Start?, tip: Span)
-type Below = box(Int) | stroke(span: Span, is_slanted: Bool)
+type Above = box(Int) | line(start: Start?, tip: Span, lean: Lean)
+type Below = box(Int) | stroke(span: Span, lean: Lean)
 
 pub fn trace(page: Page) -> List<Line> {
   var tracer = Tracer {}, above = List<Contact<Above>>()
@@ -46,16 +49,34 @@ fn Tracer.report(edit self, span: Span, trouble: Trouble) {
 // Sees that each line from above either ends at a box or goes on.
 fn Tracer.follow_down(edit self, above: [Contact<Above>], below: [Contact<Below>]) {
   for at, contact in above {
-    :line(start, tip) = contact.owner else continue
+    :line(start, tip, _) = contact.owner else continue
     match nearest(below, contact.low) {
       :nothing => @report(tip, :loose_end)
       :tie => @report(tip, :two_ends)
       :one(next) => match below[next].owner {
         :box(end_box) => if start is some(known) { @lines.push(Line { start: known, end_box }) }
-        :stroke(_, _) => if prefers_another(above, below[next].low, at) { @report(tip, :touching) }
+        :stroke(_, _) => if prefers_another(above, below[next].low, at) {
+          @report(tip, :touching)
+        } else if may_cross(above[at..], below[next..]) {
+          @report(tip, :crossing)
+        }
       }
     }
   }
+}
+
+// Whether the first two lines close in and then part, so near that each could go on as the other.
+fn may_cross(above: [Contact<Above>], below: [Contact<Below>]) -> Bool {
+  ([upper_left, upper_right, ..], [lower_left, lower_right, ..]) = (above, below) else return false
+  (:line(_, _, left_in), :line(_, _, right_in)) =
+    (upper_left.owner, upper_right.owner) else return false
+  (:stroke(_, left_out), :stroke(_, right_out)) =
+    (lower_left.owner, lower_right.owner) else return false
+
+  left_in > right_in
+    and left_out < right_out
+    and lower_right.low - upper_left.low <= reach
+    and upper_right.low - lower_left.low <= reach
 }
 
 // Returns the start of each stroke's line, by the stroke's column.
@@ -67,17 +88,17 @@ fn Tracer.follow_up(
 ) -> Map<Int, Start> {
   var starts = Map<Int, Start>()
   for at, contact in below {
-    :stroke(span, is_slanted) = contact.owner else continue
+    :stroke(span, lean) = contact.owner else continue
     match nearest(above, contact.low) {
       :nothing => @report(span, :loose_start)
       :tie => @report(span, :two_starts)
       :one(previous) => match above[previous].owner {
-        :box(box) => if gap_over(boxes[box], span.column, is_slanted) is some(gap) {
+        :box(box) => if gap_over(boxes[box], span.column, lean != 0) is some(gap) {
           starts[span.column] = Start { box, gap, span }
         } else {
           @report(span, :under_key)
         }
-        :line(start, _) => if prefers_another(below, above[previous].low, at) {
+        :line(start, _, _) => if prefers_another(below, above[previous].low, at) {
           @report(span, :touching)
         } else if start is some(known) {
           starts[span.column] = known
@@ -126,12 +147,12 @@ fn prefers_another<T>(contacts: [Contact<T>], position: Int, suitor: Int) -> Boo
 }
 
 // Where a stroke meets the top and the bottom of its cell, from the cell's left edge.
-data Stroke { top: Int, bottom: Int }
+data Stroke { top: Int, bottom: Int, lean: Lean }
 
 table stroke_of(c: Char) -> Stroke? {
-  '/'  => Stroke { top: 2, bottom: 0 }
-  '|'  => Stroke { top: 1, bottom: 1 }
-  '\\' => Stroke { top: 0, bottom: 2 }
+  '/'  => Stroke { top: 2, bottom: 0, lean: -1 }
+  '|'  => Stroke { top: 1, bottom: 1, lean: 0 }
+  '\\' => Stroke { top: 0, bottom: 2, lean: 1 }
   else => none
 }
 
@@ -150,7 +171,7 @@ fn contacts_below(page: Page, row: Int, boxes: [Int]) -> List<Contact<Below>> {
     .map(box => along(page.boxes[box].span, Below.box(box)))
   for column, c in page.ink[row] {
     stroke = stroke_of(c) else continue
-    contacts.push(point(2 * column + stroke.top, Below.stroke(Span { row, column }, c != '|')))
+    contacts.push(point(2 * column + stroke.top, Below.stroke(Span { row, column }, stroke.lean)))
   }
 
   contacts.sorted_by(contact => (contact.low, contact.high))
@@ -185,16 +206,21 @@ fn Tracer.contacts_above(
     turns_right = c != '/' and cells.get(column + 1) == '_'
     if turns_left { going_left[column - 1] = starts.get(column) }
     if turns_right { going_right[column + 1] = starts.get(column) }
-    if turns_left and turns_right { @report(tip, :two_ends) }
+    if cells.get(column - 1) == '_' and cells.get(column + 1) == '_' {
+      @report(tip, if turns_left and turns_right { :two_ends } else { :crossing })
+    }
+
     if not turns_left and not turns_right {
-      contacts.push(point(2 * column + stroke.bottom, Above.line(starts.get(column), tip)))
+      contacts.push(
+        point(2 * column + stroke.bottom, Above.line(starts.get(column), tip, stroke.lean))
+      )
     }
   }
 
   for run in runs(cells, row, 0, c => c == '_') {
     match (going_left.get(run.end() - 1), going_right.get(run.column)) {
-      (some(start), none) => contacts.push(point(2 * run.column, Above.line(start, run)))
-      (none, some(start)) => contacts.push(point(2 * run.end(), Above.line(start, run)))
+      (some(start), none) => contacts.push(point(2 * run.column, Above.line(start, run, -1)))
+      (none, some(start)) => contacts.push(point(2 * run.end(), Above.line(start, run, 1)))
       (some(_), some(_)) => @report(run, :two_starts)
       (none, none) => @report(run, :loose_start)
     }

@@ -58,6 +58,15 @@ test "lines that fork, meet or cross are unclear" {
     == "2:2 two_ends, 2:3 two_ends, 3:2 two_starts, 3:3 two_starts"
 }
 
+test "lines that cross are pointed out as such" {
+  expect traced([`[  1  ]`, `  \ /`, `  / \`, `[3] [9]`]) == "1:2 crossing"
+  expect traced([`[ 1 ]`, `|  \`, `|___\___`, `     \  \`, `    [3] [9]`]) == "2:4 crossing"
+}
+
+test "lines may run side by side" {
+  expect traced([`[10]`, ` \\`, `  \\___`, `  [3] [9]`]) == "10.0>3 10.1>9"
+}
+
 test "underscores carry a line sideways from a box or a stroke" {
   expect traced([
     `     ____[20 40 60]_______`,
@@ -167,8 +176,8 @@ fn straight_line(slope: Slope, middle: Int) -> List<Mark> {
     })
   }
 
-  List.filled_by(4, at => Mark { row: at + 1, column: middle - 5 * slope.step, c: '|' })
-    + List.filled_by(10, at => Mark { row: 4, column: middle + (at - 4) * slope.step, c: '_' })
+  List.filled_by(4, at => Mark { row: at + 1, column: middle - 6 * slope.step, c: '|' })
+    + List.filled_by(11, at => Mark { row: 4, column: middle + (at - 5) * slope.step, c: '_' })
     + List.filled_by(3, at => Mark { row: at + 5, column: middle + 6 * slope.step, c: '|' })
 }
 

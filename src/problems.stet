@@ -16,6 +16,7 @@ pub table Trouble | message: Str {
   two_starts      | "this line could come from either of two places"
   two_ends        | "this line could go to either of two places"
   touching        | "this line runs into another one"
+  crossing        | "this line seems to cross another one"
   under_key       | "this line starts under a key, so it isn't clear which gap it belongs to"
   shared_gap      | "this line starts in the same gap as another, while some other gap has none"
   two_parents     | "more than one line leads to this box"

@@ -9,13 +9,16 @@ pub data Link { parent: Int, gap: Int, column: Int, child: Int }
 // A run of underscores that leaves a box's wall is a part of its own. Any other is its stroke's.
 type Part = box(Int) | stroke(Mark) | side(box: Int, gap: Int, column: Int)
 
-// Where a part meets the top of `row`, in half columns.
-data Edge { part: Part, row: Int, low: Int, high: Int }
+// Where a part meets the top of `row`, in half columns. `drift` is below 0 if it's heading down to
+// the left there, and above 0 if to the right.
+data Edge { part: Part, row: Int, low: Int, high: Int, drift: Int = 0 }
 
 // The top of each box and stroke, and the bottom of every part.
 data Edges { tops: List<Edge> = [], bottoms: List<Edge> = [] }
 
-fn point(part: Part, row: Int, at: Int) -> Edge { Edge { part, row, low: at, high: at } }
+fn point(part: Part, row: Int, at: Int, drift: Int = 0) -> Edge {
+  Edge { part, row, low: at, high: at, drift }
+}
 
 // There are none if some line is unclear.
 pub fn links_in(sketch: Sketch) -> List<Link>? {
@@ -29,6 +32,8 @@ pub fn links_in(sketch: Sketch) -> List<Link>? {
     }
   }
 
+  if has_crossing(edges) { return none }
+
   var links = List<Link>()
   for bottom in edges.bottoms.filter(bottom => bottom.part is not :box(_)) {
     if nearest(bottom, edges.tops)?.part is some(:box(child)) {
@@ -37,6 +42,23 @@ pub fn links_in(sketch: Sketch) -> List<Link>? {
   }
 
   links.sorted_by(link => (link.parent, link.gap, link.column))
+}
+
+// Two lines that close in and then part may have crossed, if each is within reach of the other's
+// next piece.
+fn has_crossing(edges: Edges) -> Bool {
+  joins = edges.bottoms.filter_map(upper => {
+    lower = try nearest(upper, edges.tops)
+    if upper.part is :box(_) or lower.part is :box(_) { none } else { (upper, lower) }
+  })
+
+  joins.any(((upper, lower)) => joins.any(((other_upper, other_lower)) => {
+    upper.low < other_upper.low
+      and upper.drift > other_upper.drift
+      and lower.drift < other_lower.drift
+      and nearest(upper, [other_lower]) is not none
+      and nearest(other_upper, [lower]) is not none
+  }))
 }
 
 fn nearest(end: Edge, others: [Edge]) -> Edge? {
@@ -89,20 +111,21 @@ fn edges_in(sketch: Sketch) -> Edges? {
     for (wall, way, gap) in [(box.left, -1, 0), (box.right(), 1, box.labels.size)] {
       for row in box.top..=box.bottom() {
         end = run_along(edit owners, row, wall, way) else continue
-        edges.bottoms.push(point(:side(at, gap, wall + way), row + 1, end))
+        edges.bottoms.push(point(:side(at, gap, wall + way), row + 1, end, way))
       }
     }
   }
 
   for mark in sketch.ink.filter(mark => mark.c != '_') {
+    // Underscores on both sides of a stroke either fork from it or cross it.
+    if [-1, 1].all(way => owners.has((mark.row, mark.column + way))) { return none }
+
     left = if mark.c != '\\' { run_along(edit owners, mark.row, mark.column, -1) } else { none }
     right = if mark.c != '/' { run_along(edit owners, mark.row, mark.column, 1) } else { none }
-    if left is not none and right is not none { return none }
-
-    edges.tops.push(point(:stroke(mark), mark.row, top_of(mark.c, mark.column)))
-    edges.bottoms.push(
-      point(:stroke(mark), mark.row + 1, left else right else bottom_of(mark.c, mark.column))
-    )
+    (top, bottom) = (top_of(mark.c, mark.column), bottom_of(mark.c, mark.column))
+    end = left else right else bottom
+    edges.tops.push(point(:stroke(mark), mark.row, top, (bottom - top).sign()))
+    edges.bottoms.push(point(:stroke(mark), mark.row + 1, end, (end - top).sign()))
   }
 
   if owners.all((_, count) => count == 1) { edges } else { none }

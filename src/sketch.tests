@@ -167,7 +167,8 @@ fn Sketch.start_line(edit self, gap: Int, edit rng: Rng) -> Pen {
 
 // Takes each line a row further down, and nearer to its target if there's room.
 fn Sketch.draw_row(edit self, row: Int, edit pens: [Pen], targets: [Int], edit rng: Rng) {
-  var taken = -1  // the last column that the line to the left has used
+  var taken = -1          // the last column that the line to the left has used
+  var joint: Int? = none  // the sum of the two ends that the line to the left has joined
   for at in 0..pens.size {
     limit = pens.get(at + 1)?.column else @width
     var piece = Piece { c: '|', column: pens[at].column, run: 0 }
@@ -175,9 +176,11 @@ fn Sketch.draw_row(edit self, row: Int, edit pens: [Pen], targets: [Int], edit r
       tried = random_piece(pens[at], targets[at], edit rng)
       (low, high) = tried.room_needed(pens[at])
       is_no_worse = (tried.end() - targets[at]).abs() <= (piece.end() - targets[at]).abs()
-      if tried.slack(pens[at]) <= 2 and taken + 1 < low and high + 1 < limit and is_no_worse {
-        piece = tried
-      }
+      has_room = taken + 1 < low and high + 1 < limit
+
+      // Two joints that are a column apart make a cross, as \ / does over / \.
+      is_cross = joint is some(left) and tried.joint(pens[at]) - left <= 4
+      if tried.slack(pens[at]) <= 2 and has_room and not is_cross and is_no_worse { piece = tried }
     }
 
     @ink.push(Mark { row, column: piece.column, c: piece.c })
@@ -185,6 +188,7 @@ fn Sketch.draw_row(edit self, row: Int, edit pens: [Pen], targets: [Int], edit r
       @ink.push(Mark { row, column: piece.column + step * piece.run.sign(), c: '_' })
     }
 
+    joint = piece.joint(pens[at])
     taken = piece.room_needed(pens[at]).1
     pens[at] = Pen { column: piece.end(), tip: piece.tip() }
   }
@@ -206,6 +210,8 @@ fn Piece.end(self) -> Int { @column + @run }
 fn Piece.tip(self) -> Int {
   if @run == 0 { bottom_of(@c, @column) } else { 2 * @end() + 1 + @run.sign() }
 }
+
+fn Piece.joint(self, pen: Pen) -> Int { pen.tip + top_of(@c, @column) }
 
 // How many half columns it misses the line's end by.
 fn Piece.slack(self, pen: Pen) -> Int { (top_of(@c, @column) - pen.tip).abs() }
