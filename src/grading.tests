@@ -37,6 +37,11 @@ test "a step after a broken tree is checked as far as it can be" {
   expect verdicts("[1\ninsert 3\n[3 1]") == "drawing_problem mistake"
 }
 
+test "a step that lacks its key is a mistake, even after an unreadable drawing" {
+  expect verdicts("[1\ninsert 3\n[4]") == "drawing_problem mistake"
+  expect verdicts("[1]\ninsert 2\ninsert 3\n[1 2]") == "correct drawing_problem* mistake"
+}
+
 test "a step with no key can't pass, but the next one can" {
   expect verdicts("insert one\n[1]\ninsert 2\n[1 2]") == "correct drawing_problem correct"
 }
