@@ -79,6 +79,12 @@ spec fn passes_rightly(results: [Graded], at: Int, course: Course) -> Bool {
   }
 }
 
+spec fn lacks_its_key(graded: Graded) -> Bool {
+  graded.section.heading is :insert(some(key))
+    and graded.reading is :clear(drawn)
+    and not holds(drawn.tree, key)
+}
+
 spec fn is_corrected_rightly(results: [Graded], at: Int, course: Course) -> Bool {
   correction = results[at].correction else return true
   results[at].section.heading is :insert(some(key))
@@ -136,6 +142,11 @@ pub fn grade(text: Str, course: Course) -> List<Graded> {
     if graded.reading is not :clear(_) {
       graded.verdict is :drawing_problem and graded.mistakes.is_empty()
     }
+  }
+
+  // No drawing before it can excuse a step that leaves out its own key.
+  claim every graded in result {
+    if lacks_its_key(graded) { graded.verdict is :mistake }
   }
 
   var results = List<Graded>(), before: Node? = none
@@ -205,6 +216,7 @@ fn grade_section(section: Section, before: Node?, course: Course) -> Graded {
   claim result.verdict == verdict_due(section.heading, before, tree_in(result.reading), course)
   claim (result.verdict is :mistake) == not result.mistakes.is_empty()
   claim if result.verdict is :correct { may_pass(section.heading, result.reading, before, course) }
+  claim if lacks_its_key(result) { result.verdict is :mistake }
   claim if result.reading is not :clear(_) {
     result.verdict is :drawing_problem and result.mistakes.is_empty()
   }
