@@ -15,7 +15,7 @@
 
 ## Other rules
 - Each step is judged from the student's own previous drawing, so one mistake isn't counted again.
-- After a drawing that isn't a B-tree, a step's splits can't be checked, and after an unreadable one, nor can its keys. If nothing else is wrong, it's "partly checked", and never "correct".
+- After a drawing that isn't a B-tree, a step's splits can't be checked, and after an unreadable one, nor can any key but the stated one. If nothing else is wrong, it's "partly checked", and never "correct".
 - A correct next tree needs a readable B-tree before it and a stated key. If the first faulty step lacks those, the next faulty step that has them gets it.
 - The correct next tree keeps whichever of the student's choices of split were allowed.
 - A box with the wrong number of lines down is a mistake. The right number, with two from one gap, is a drawing problem.

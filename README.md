@@ -60,7 +60,7 @@ The proofs of grading begin with the trees that were read from the drawings, and
 Proved, for any trees and settings:
 - **Every allowed split is accepted, and no other.** After a B-tree, a readable step with a stated key is correct if the course's insertion can give its tree, and is otherwise a mistake.
 - A step is only called correct if it keeps all the earlier keys and adds exactly the stated one, its keys are in order, every box is within the course's limits with one child for each gap, and its leaves are at one depth. The starting tree is correct exactly when it's a readable B-tree.
-- A step is "partly checked" exactly when it has a stated key and is a B-tree, but the drawing before it is unreadable, or isn't a B-tree. In that last case the stated key also has to be new, and the only change to the keys.
+- A step is "partly checked" exactly when it's a B-tree that holds its stated key, but the drawing before it is unreadable, or isn't a B-tree. In that last case the stated key also has to be new, and the only change to the keys.
 - A drawing that's found unreadable gets a drawing problem, and no mistake. Every step that's found in the file gets a verdict.
 - Of the faulty steps that have a stated key and follow a readable B-tree, the first is offered a tree, and so is the first that's a mistake. No other step is.
 - An offered tree comes from the previous one by the course's insertion, so it's a B-tree with the right keys, and it would pass. If the key was already there, it's the previous tree.

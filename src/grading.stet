@@ -46,7 +46,7 @@ spec fn verdict_due(heading: Heading, before: Node?, after: Node?, course: Cours
   match heading {
     :start => :correct
     :insert(none) => :drawing_problem
-    :insert(some(_)) => :partly_checked
+    :insert(some(key)) => if holds(drawn, key) { :partly_checked } else { :mistake }
   }
 }
 
@@ -225,10 +225,10 @@ fn grade_section(section: Section, before: Node?, course: Course) -> Graded {
   after = reading.tree()
     else return Graded { section, reading, mistakes: [], verdict: :drawing_problem }
 
-  mistakes = if section.heading is :insert(some(key)) and before is some(previous) {
-    step.mistakes(previous, key, after, course)
-  } else {
-    step.tree_mistakes(after, course)
+  mistakes = match (section.heading, before) {
+    (:insert(some(key)), some(previous)) => step.mistakes(previous, key, after, course)
+    (:insert(some(key)), none) => step.mistakes_alone(key, after, course)
+    else => step.tree_mistakes(after, course)
   }
 
   has_sound_basis = before is some(previous) and shape.flaws(previous, course).is_empty()

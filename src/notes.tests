@@ -32,6 +32,7 @@ test "wrong keys are named" {
     "2 was in the previous tree, but it's gone",
     "0:3 4 wasn't in the previous tree, and isn't the key to insert",
   ]
+  expect last_notes("[1\ninsert 3\n[1 4]") == ["3 was to be inserted, but it isn't here"]
   expect last_notes("[1]\ninsert 1\n[1]") == ["1 is in the tree already, so it can't be added"]
 }
 

@@ -20,6 +20,15 @@ pub fn tree_mistakes(drawn: Node, course: Course) -> List<Mistake> {
   shape.flaws(drawn, course).map(flaw => Mistake.flaw(flaw))
 }
 
+// What can be told of a step when the tree before it isn't known.
+pub fn mistakes_alone(key: Int, after: Node, course: Course) -> List<Mistake> {
+  claim result.is_empty() == (is_btree(after, course) and holds(after, key))
+
+  var found = tree_mistakes(after, course)
+  if not after.all_keys().has(key) { found.push(:not_added(key)) }
+  found
+}
+
 // If `before` isn't a B-tree, no splits follow from it, so those aren't checked.
 pub fn mistakes(before: Node, key: Int, after: Node, course: Course) -> List<Mistake> {
   spec is_plausible =
