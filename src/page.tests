@@ -48,6 +48,16 @@ test "a box may have a frame" {
   expect keys_in("+-++-+\n|1||2|\n+-++-+") == [[1], [2]]
 }
 
+test "a frame may be rounded, heavy, double or dashed" {
+  text = each(
+    "╭───┬───╮\n│ 1 │ 2 │\n╰───┴───╯",
+    "┏━━━┳━━━┓\n┃ 1 ┃ 2 ┃\n┗━━━┻━━━┛",
+    "╔═══╤═══╗\n║ 1 │ 2 ║\n╚═══╧═══╝",
+    "┌┄┄┄┬╌╌╌┐\n┆ 1 ┊ 2 ╎\n└┈┈┈┼┅┅┅┘",
+  )
+  expect keys_in(text) == [[1, 2]]
+}
+
 test "a frame has to be closed" {
   text = each("+--+", "+--+\n|12\n+--+", "+--+\n|12|\n+-+", "+--+\n|12|\n|34|\n+--+")
   expect problems_in(text)?.problems[0] == problem_at(0, 4, :broken_frame).problems[0]
