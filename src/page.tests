@@ -58,6 +58,14 @@ test "a frame may be rounded, heavy, double or dashed" {
   expect keys_in(text) == [[1, 2]]
 }
 
+test "every straight piece and corner of box drawing has one place in a frame" {
+  for code in 0x2500..=0x2570 {
+    c = Char.of(u32(code)) else panic("these are all characters")
+    frames = ["+{c}+\n|1|\n+{c}+", "+-+\n{c}1{c}\n+-+", "{c}-{c}\n|1|\n{c}-{c}"]
+    expect (c, frames.count(frame => problems_in(frame) is none)) == (c, 1)
+  }
+}
+
 test "a frame has to be closed" {
   text = each("+--+", "+--+\n|12\n+--+", "+--+\n|12|\n+-+", "+--+\n|12|\n|34|\n+--+")
   expect problems_in(text)?.problems[0] == problem_at(0, 4, :broken_frame).problems[0]
