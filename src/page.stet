@@ -39,14 +39,14 @@ pub fn Page.boxes_by_row(self) -> List<List<Int>> {
 
 // Word processors and drawing tools put in look-alikes.
 table plain(c: Char) -> Char {
-  '\u{a0}'                               => ' '  // no-break space
-  '\u{2212}'                             => '-'  // minus sign
-  '─'                                    => '-'
-  '┌' or '┬' or '┐' or '└' or '┴' or '┘' => '+'
-  '│'                                    => '|'
-  '\u{2571}'                             => '/'  // box-drawing diagonals
-  '\u{2572}'                             => '\\'
-  else                                   => c
+  '\u{a0}'               => ' '  // no-break space
+  '\u{2212}'             => '-'  // minus sign
+  '─' or '━' or '═' or '┄' or '┅' or '┈' or '┉' or '╌' or '╍' => '-'
+  '│' or '┃' or '║' or '┆' or '┇' or '┊' or '┋' or '╎' or '╏' => '|'
+  '┌'..='╋' or '╒'..='╰' => '+'  // corners and junctions
+  '\u{2571}'             => '/'  // box-drawing diagonals
+  '\u{2572}'             => '\\'
+  else                   => c
 }
 
 // Whether some text begins with a line or a frame, or has a box in it. Brackets with a letter
