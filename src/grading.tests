@@ -75,6 +75,18 @@ test "a step whose lines cross is a drawing problem" {
   expect verdicts("[10 20]\ninsert 30\n{rows.join("\n")}") == "correct drawing_problem*"
 }
 
+// How many gaps the routes to a file's flaws have in all, which is most of its memory if it's deep.
+fn route_steps(text: Str) -> Int {
+  grade(text, course_of(2))
+    .flat_map(graded => graded.mistakes)
+    .sum(mistake => if mistake is :flaw(flaw) { flaw.route.size } else { 0 })
+}
+
+test "many mistakes at the foot of a long chain of boxes don't fill the memory" {
+  text = "[1]\n|\n".repeat(999) + "[{"1 ".repeat(1000)}]"
+  expect route_steps(text) <= 100 * text.size
+}
+
 test "any run of allowed steps passes" (plan: CoursePlan, seed: u64) {
   var root = tree.empty(), text = ""
   for at, key in shuffled_keys(25, seed) {
