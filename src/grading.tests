@@ -87,6 +87,19 @@ test "many mistakes at the foot of a long chain of boxes don't fill the memory" 
   expect route_steps(text) <= 100 * text.size
 }
 
+type Levels = Int where 0 <= it <= 1200
+
+test "the memory for mistakes is in proportion to the file, however deep they are" (
+  levels: Levels,
+) {
+  many_keys = "[{"1 ".repeat(1000)}]"
+  many_boxes = "[{" ".repeat(2000)}]\n{"| ".repeat(1000)}\n{"[]".repeat(1000)}"
+  for foot in [many_keys, many_boxes] {
+    text = "[1]\n|\n".repeat(levels) + foot
+    expect route_steps(text) <= 100 * text.size
+  }
+}
+
 test "any run of allowed steps passes" (plan: CoursePlan, seed: u64) {
   var root = tree.empty(), text = ""
   for at, key in shuffled_keys(25, seed) {
