@@ -29,6 +29,6 @@
 - But if the text before `insert` begins like a line or a frame, or has brackets with no letter in them, the line is a row of a drawing, and its words are a drawing problem.
 - A heading without exactly one key, a step with no drawing and a file with no steps count as drawing problems.
 - Keys fit in 64 bits, and a comma always separates two keys.
-- A drawing of more than 1,000 levels, which can't be a B-tree, is a drawing problem.
+- A drawing of more than 64 levels, which can't be a B-tree, is a drawing problem.
 - An early split needs boxes of at least 3 keys. With `--split either`, the minimum is that of an early split.
 - With several files, the exit code is the first of 2, 1, 3 and 0 that applies to any.

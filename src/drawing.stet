@@ -68,9 +68,9 @@ fn shared_gaps(box: DrawnBox, from: [Line]) -> List<Problem> {
 }
 
 fn subtree(at: Int, boxes: [DrawnBox], children: [List<Int>]) -> Node {
-  // A B-tree this deep would have more keys than could be written down. The limit keeps one
-  // student's file from overflowing the stack while a whole class is graded.
-  max_depth 1000
+  // A deeper B-tree would need more keys than 64 bits can tell apart. The limit keeps one student's
+  // file from using up the stack, or the memory, as each flaw holds its route from the root.
+  max_depth 64
 
   var node = tree.leaf(boxes[at].keys.map(key => key.value))
   for child in children[at] { node.children.push(subtree(child, boxes, children)) }

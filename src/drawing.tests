@@ -38,8 +38,8 @@ test "each box but the top one has one line to it" {
 }
 
 test "a very deep drawing is refused" {
-  expect troubles(("[1]\n|\n".repeat(999) + "[1]").lines()) == ""
-  expect troubles(("[1]\n|\n".repeat(1000) + "[1]").lines()) == "0:0 too_deep"
+  expect troubles(("[1]\n|\n".repeat(63) + "[1]").lines()) == ""
+  expect troubles(("[1]\n|\n".repeat(64) + "[1]").lines()) == "0:0 too_deep"
 }
 
 fn tree_in(rows: [Text]) -> Node? {

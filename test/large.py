@@ -59,4 +59,7 @@ grade("+-+ " * 100_000 + "\n" + "|1| " * 100_000 + "\n" + "+-" * 200_000, 2, 3)
 # A very long line, and a very deep tree.
 grade("[2]\n" + "| |\n" * 100_000 + "|  \\\n[1] [3]\ninsert 4\n [2]\n / \\\n[1] [3 4]", 2, 0)
 assert "too many levels" in grade("[1]\n|\n" * 100_000 + "[1]", 2, 3)
-grade(("[1]\n|\n" * 999 + "[1]\ninsert 2\n") * 2, 2, 1)
+grade(("[1]\n|\n" * 63 + "[1]\ninsert 2\n") * 2, 2, 1)
+
+# Very many mistakes, as deep as they can be.
+assert grade("[1]\n|\n" * 63 + str([1] * 100_000), 100_000, 1).count("comes after") == 99_999
