@@ -5,6 +5,9 @@
 - **Are B+ trees meant too?** Taken as no. Each key appears once, and a split moves its key up without leaving a copy.
 - **What if a step inserts a key that's already there?** No drawing can add exactly that key and stay in order, so the step is a mistake, and the tree that's offered is the unchanged one.
 - **Is a step with an unclear drawing "faulty"?** Taken as yes, so it can get the correct next tree. The first mistake in the algorithm then gets one too.
+- **Should a slip cost a student two steps?** Each step is judged from the student's own previous drawing. So a step that puts back a lost or mistyped key is a mistake too, and one that goes on without it is correct. A step could also be allowed to follow the corrected tree.
+- **Should a step after an unreadable drawing be compared with the last readable one?** Taken as no. It's "partly checked" even if it has lost keys or split wrongly, so a smudge can hide a mistake, though the file never passes. A heading with no key hides its own step's lost keys and splits in the same way.
+- **What should `--split either` do with an even capacity?** It takes the minimum of an early split, so `-k 4` lets a box have one key, and `-k 4 --min-keys 2` and `-k 2` are refused. It could accept those two, and allow only overflow splits there.
 
 ## Rules that must always hold
 1. A correct step is never marked wrong, whichever of the course's splits I chose.
@@ -14,7 +17,7 @@
 5. The tree that I'm offered for my first faulty step is right: if I copy it in, the step passes, unless its key was already there.
 
 ## Other rules
-- Each step is judged from the student's own previous drawing, so one mistake isn't counted again.
+- A wrong key or split that's carried on isn't counted again. A fault in the tree itself, such as an overfull box, is a mistake in every drawing that has it.
 - After a drawing that isn't a B-tree, a step's splits can't be checked, and after an unreadable one, nor can any key but the stated one. If nothing else is wrong, it's "partly checked", and never "correct".
 - A correct next tree needs a readable B-tree before it and a stated key. If the first faulty step lacks those, the next faulty step that has them gets it.
 - The correct next tree keeps whichever of the student's choices of split were allowed.
@@ -28,7 +31,8 @@
 - A line with the word `insert` is a heading, as in `Step 2: Insert 30`. The first drawing may have the heading `start`.
 - But if the text before `insert` begins like a line or a frame, or has brackets with no letter in them, the line is a row of a drawing, and its words are a drawing problem.
 - A heading without exactly one key, a step with no drawing and a file with no steps count as drawing problems.
-- Keys fit in 64 bits, and a comma always separates two keys.
+- Keys fit in 64 bits, and a comma or an underscore always separates two keys.
+- Files are read as UTF-8, with LF or CR LF line endings. One in UTF-16 gets drawing problems.
 - A drawing of more than 64 levels, which can't be a B-tree, is a drawing problem.
 - An early split needs boxes of at least 3 keys. With `--split either`, the minimum is that of an early split.
 - With several files, the exit code is the first of 2, 1, 3 and 0 that applies to any.

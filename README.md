@@ -59,16 +59,17 @@ The proofs of grading begin with the trees that were read from the drawings, and
 
 Proved, for any trees and settings:
 - **Every allowed split is accepted, and no other.** After a B-tree, a readable step with a stated key is correct if the course's insertion can give its tree, and is otherwise a mistake.
-- A step is only called correct if it keeps all the earlier keys and adds exactly the stated one, its keys are in order, every box is within the course's limits with one child for each gap, and its leaves are at one depth. The starting tree is correct exactly when it's a readable B-tree.
+- A step is only called correct if it keeps all the keys of the drawing before and adds exactly the stated one, its keys are in order, every box is within the course's limits with one child for each gap, and its leaves are at one depth. The starting tree is correct exactly when it's a readable B-tree.
+- A readable step that leaves out its stated key is always a mistake.
 - A step is "partly checked" exactly when it's a B-tree that holds its stated key, but the drawing before it is unreadable, or isn't a B-tree. In that last case the stated key also has to be new, and the only change to the keys.
 - A drawing that's found unreadable gets a drawing problem, and no mistake. Every step that's found in the file gets a verdict.
 - Of the faulty steps that have a stated key and follow a readable B-tree, the first is offered a tree, and so is the first that's a mistake. No other step is.
 - An offered tree comes from the previous one by the course's insertion, so it's a B-tree with the right keys, and it would pass. If the key was already there, it's the previous tree.
-- Once the command line is parsed, its settings are the ones that are used, and are refused only if no split could meet them.
+- Once the command line is parsed, its settings are the ones that are used, and are refused only if no split could meet them. With `--split either`, an early split has to be able to.
 - With settings that are accepted, the exit code is 2 if a file can't be read or writing the report fails. Otherwise it's 1 if any drawing is a mistake, 0 if every file has a step and all its drawings are correct, and else 3. (A closed pipe stops the program before that, with 141.)
 
 Only tested:
-- **Reading the drawings, including which lines count as unclear.** Generated drawings in a student's style, with frames, any separators, uneven spacing and long, bent lines, have to be read as the tree that they show. Smudged ones, and every small scribble in a few places, have to be read or refused just as a separate, slow model says.
+- **Reading the drawings, including which lines count as unclear.** Generated drawings in a student's style, with frames, any separators, uneven spacing and long, bent lines, have to be read as the tree that they show. Smudged ones, and every small scribble in a few places, have to be read or refused just as a separate, slow model says. Straight lines that cross have to be refused, unless they look just like two that run side by side.
 - That the definition of an allowed insertion is the one that courses mean. The grader is compared with a second model that lists every allowed tree, on generated runs with capacities of 2 to 6 and any settings.
 - Dividing a file at its headings, parsing the command line, and the exit code for a wrong option.
 - That an offered tree keeps the allowed splits of a faulty drawing, and that it's printed so as to pass when it's copied in.

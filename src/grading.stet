@@ -1,5 +1,5 @@
-// Grades a whole file. Each step is judged from the student's own previous drawing, so that one
-// mistake isn't counted again in the steps after it.
+// Grades a whole file. Each step is judged from the student's own previous drawing, so that a
+// wrong key or split isn't counted again in the steps after it.
 import ./allowed { is_allowed }
 import ./course { Course }
 import ./definition { adds_just, holds, is_btree }
