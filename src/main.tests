@@ -83,3 +83,132 @@ test "a reader that goes away ends the tool with 141" with scenarios {
     expect process.wait_for_exit(1m) == 141
   })
 }
+
+test "keys that are lost behind a smudge are a mistake" with scenarios {
+  input = """
+    [10 20]
+    insert 30
+       [20]
+       /  \\
+    [10]  [30] oops
+    insert 40
+    [40]
+    insert 50
+    [40 50]
+    """
+  report = """
+    Start (line 1): correct
+      1 | [10 20]
+
+    Step 1, insert 30 (line 2): drawing problem
+      3 |    [20]
+      4 |    /  \\
+      5 | [10]  [30] oops
+        |            ????
+      Drawing problem at line 5, column 12: this isn't part of a box or a line.
+
+      A correct next tree:
+           [20]
+          /    \\
+        [10]  [30]
+      [10 20 30] splits, and 20 moves up.
+
+    Step 2, insert 40 (line 6): mistake
+      7 | [40]
+      Mistake: 10 should be in the tree by now, but it isn't.
+      Mistake: 20 should be in the tree by now, but it isn't.
+      Mistake: 30 should be in the tree by now, but it isn't.
+
+    Step 3, insert 50 (line 8): correct
+      9 | [40 50]
+
+    -: 1 of 3 steps correct, 1 with a mistake, 1 with a drawing problem
+    """
+  with_tool(() => {
+    expect run_command("-k 2", input: input) == CommandResult { exit_code: 1, stdout: "{report}\n" }
+  })
+}
+
+test "keys that were stated for missing drawings can't be left out" with scenarios {
+  input = """
+    [5 x]
+    insert 9
+    insert -2
+    insert 7
+    [5]
+    """
+  report = """
+    Start (line 1): drawing problem
+      1 | [5 x]
+        |    ?
+      Drawing problem at line 1, column 4: a key has to be a whole number that fits in 64 bits.
+
+    Step 1, insert 9 (line 2): drawing problem
+      Drawing problem: this step has no drawing.
+
+    Step 2, insert -2 (line 3): drawing problem
+      Drawing problem: this step has no drawing.
+
+    Step 3, insert 7 (line 4): mistake
+      5 | [5]
+      Mistake: 7 was to be inserted, but it isn't here.
+      Mistake: -2 should be in the tree by now, but it isn't.
+      Mistake: 9 should be in the tree by now, but it isn't.
+
+    -: 0 of 3 steps correct, 1 with a mistake, 2 with a drawing problem, a drawing problem in the starting tree
+    """
+  with_tool(() => {
+    expect run_command("-k 4", input: input) == CommandResult { exit_code: 1, stdout: "{report}\n" }
+  })
+}
+
+test "a heading with no key doesn't hide lost keys" with scenarios {
+  input = """
+    [10 20]
+    insert the next key
+    [20 30]
+    insert 40
+    [20 30 40]
+    """
+  report = """
+    Start (line 1): correct
+      1 | [10 20]
+
+    Step 1 (line 2): mistake
+      3 | [20 30]
+      Drawing problem: the heading needs one whole number after "insert".
+      Mistake: 10 should be in the tree by now, but it isn't.
+
+    Step 2, insert 40 (line 4): correct
+      5 | [20 30 40]
+
+    -: 1 of 2 steps correct, 1 with a mistake
+    """
+  with_tool(() => {
+    expect run_command("-k 3", input: input) == CommandResult { exit_code: 1, stdout: "{report}\n" }
+  })
+}
+
+test "a step that's hidden in an unreadable drawing doesn't make its key a mistake" with scenarios {
+  input = """
+    [10 20]
+    insert 30
+       [20]
+       /  \\
+    [10]  [30]
+    now add 40
+       [20]
+       /  \\
+    [10]  [30 40]
+    insert 50
+       __[20 40]_
+      /     |    \\
+    [10]  [30]  [50]
+    """
+  with_tool(() => {
+    expect run_command("-k 2 --brief", input: input) == CommandResult {
+      exit_code: 3,
+      stdout: "-: 0 of 2 steps correct, 1 with a drawing problem, 1 partly checked\n",
+    }
+  })
+}
