@@ -85,6 +85,19 @@ spec fn lacks_its_key(graded: Graded) -> Bool {
     and not holds(drawn.tree, key)
 }
 
+// The keys of the last readable drawing among `earlier`, and those that were stated after it.
+spec fn is_due(earlier: [Graded], key: Int) -> Bool {
+  last = earlier.last() else return false
+  if last.reading is :clear(drawn) { return holds(drawn.tree, key) }
+
+  last.section.heading == :insert(some(key)) or is_due(earlier[..earlier.size - 1], key)
+}
+
+spec fn lacks_a_due_key(results: [Graded], at: Int) -> Bool {
+  results[at].reading is :clear(drawn)
+    and any key: Int { is_due(results[..at], key) and not holds(drawn.tree, key) }
+}
+
 spec fn is_corrected_rightly(results: [Graded], at: Int, course: Course) -> Bool {
   correction = results[at].correction else return true
   results[at].section.heading is :insert(some(key))
@@ -147,6 +160,11 @@ pub fn grade(text: Str, course: Course) -> List<Graded> {
   // No drawing before it can excuse a step that leaves out its own key.
   claim every graded in result {
     if lacks_its_key(graded) { graded.verdict is :mistake }
+  }
+
+  // Nor can an unreadable drawing, or a heading with no key, hide the loss of an earlier key.
+  claim every at in 0..result.size {
+    if lacks_a_due_key(result, at) { result[at].verdict is :mistake }
   }
 
   var results = List<Graded>(), before: Node? = none

@@ -167,3 +167,24 @@ test "a student's own drawings pass, unless a smudge has made one unclear" (
 
   expect grade(text, plan.course()).map(graded => graded.verdict) == expected
 }
+
+test "making some drawings of a right run unreadable never earns a mistake" (
+  plan: CoursePlan,
+  seed: u64,
+) {
+  var root = tree.empty(), text = "", rng = random.new(seed)
+  for key in shuffled_keys(20, seed) {
+    allowed = allowed_trees(root, key, plan.course())
+    root = allowed[rng.below(allowed.size)]
+    drawn = layout.draw(root).join("\n")
+    text.add(match rng.below(6) {
+      0 => "insert {key}\n"
+      1 => "insert {key}\n{drawn} oops\n"
+      2 => "insert it\n{drawn}\n"
+      3 => "now add {key}\n{drawn}\n"  // This isn't a heading, so it spoils the drawing before.
+      else => "insert {key}\n{drawn}\n"
+    })
+  }
+
+  expect grade(text, plan.course()).all(graded => graded.verdict is not :mistake)
+}

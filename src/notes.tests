@@ -1,5 +1,6 @@
 import ./grading
 import ./helpers { course_of }
+import ./tree
 
 // The notes on a file's last drawing, each after the rows and columns of its places.
 fn last_notes(text: Str, course: Course = course_of(3)) -> List<Text> {
@@ -49,4 +50,45 @@ test "a wrong split is told what the rules give" {
 test "what a step leaves out is a drawing problem" {
   expect last_notes("insert")
     == ["the heading needs one whole number after \"insert\"", "this step has no drawing"]
+}
+
+type SmallKey = Int where -3 <= it <= 3
+type Drawn = box(List<SmallKey>) | smudged | missing
+data Step { key: SmallKey?, drawn: Drawn }
+
+fn Step.written(self) -> Text {
+  heading = if @key is some(key) { "insert {key}" } else { "insert" }
+  match @drawn {
+    :box(keys) => "{heading}\n{tree.box_text(keys.map(key => Int(key)))}\n"
+    :smudged => "{heading}\n[0] oops\n"
+    :missing => "{heading}\n"
+  }
+}
+
+// The keys that the last step should be told of, found by looking back from it.
+fn overdue_keys(steps: [Step]) -> List<Int> {
+  earlier = steps[..steps.size - 1]
+  last = steps[steps.size - 1]
+  :box(shown) = last.drawn else return []
+  if last.key is not none and earlier.last()?.drawn is some(:box(_)) { return [] }
+
+  since = earlier[earlier.find_last_where(step => step.drawn is :box(_)) else 0..]
+  [-3, -2, -1, 0, 1, 2, 3].filter(key => {
+    is_due =
+      since.any(step => if step.drawn is :box(keys) { keys.has(key) } else { step.key == key })
+    is_due and not shown.has(key) and last.key != key
+  })
+}
+
+test "each key that's overdue gets one note, in rising order, after the others" (
+  steps: List<Step>,
+) {
+  results = grading.grade(steps.map(step => step.written()).join(""), course_of(3))
+  for at in 1..results.size {
+    texts = about(results[at], course_of(3)).map(each => each.text)
+    expected =
+      overdue_keys(steps[..at]).map(key => "{key} should be in the tree by now, but it isn't")
+    expect texts == texts.filter(text => not text.contains("by now")) + expected
+    if not expected.is_empty() { expect results[at].verdict is :mistake }
+  }
 }
