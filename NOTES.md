@@ -6,7 +6,6 @@
 - **What if a step inserts a key that's already there?** No drawing can add exactly that key and stay in order, so the step is a mistake, and the tree that's offered is the unchanged one.
 - **Is a step with an unclear drawing "faulty"?** Taken as yes, so it can get the correct next tree. The first mistake in the algorithm then gets one too.
 - **Should a slip cost a student two steps?** Each step is judged from the student's own previous drawing. So a step that puts back a lost or mistyped key is a mistake too, and one that goes on without it is correct. A step could also be allowed to follow the corrected tree.
-- **Should a step after an unreadable drawing be compared with the last readable one?** Taken as no. It's "partly checked" even if it has lost keys or split wrongly, so a smudge can hide a mistake, though the file never passes. A heading with no key hides its own step's lost keys and splits in the same way.
 - **What should `--split either` do with an even capacity?** It takes the minimum of an early split, so `-k 4` lets a box have one key, and `-k 4 --min-keys 2` and `-k 2` are refused. It could accept those two, and allow only overflow splits there.
 
 ## Rules that must always hold
@@ -15,10 +14,13 @@
 3. A step never passes if its keys are out of order, a box is too full or too empty, its leaves are at different depths, or it splits in a way that the course doesn't allow.
 4. An unclear line is reported as a drawing problem. It's never guessed at, and never counted as a mistake in the algorithm.
 5. The tree that I'm offered for my first faulty step is right: if I copy it in, the step passes, unless its key was already there.
+6. A readable step that lacks a key of the last readable drawing before it, or a key stated since, is always a mistake.
+7. If all my steps are right, making some of my drawings unreadable never earns me a mistake.
 
 ## Other rules
 - A wrong key or split that's carried on isn't counted again. A fault in the tree itself, such as an overfull box, is a mistake in every drawing that has it.
-- After a drawing that isn't a B-tree, a step's splits can't be checked, and after an unreadable one, nor can any key but the stated one. If nothing else is wrong, it's "partly checked", and never "correct".
+- After a drawing that's unreadable or isn't a B-tree, a step's splits can't be checked. If nothing else is wrong, it's "partly checked", and never "correct".
+- After an unreadable or missing drawing, or under a heading with no key, each missing key but the step's own gets one note that it "should be in the tree by now". These come last, in rising order.
 - A correct next tree needs a readable B-tree before it and a stated key. If the first faulty step lacks those, the next faulty step that has them gets it.
 - The correct next tree keeps whichever of the student's choices of split were allowed.
 - A box with the wrong number of lines down is a mistake. The right number, with two from one gap, is a drawing problem.

@@ -53,6 +53,8 @@ Draw the starting tree, or nothing for an empty one. Then for each step write `i
 - **A line starts in a gap:** under the space between two keys, or at either end of the box. A slanting line may be under a key's edge, if just one gap is next to it.
 - A line that starts under a key, breaks off, forks, crosses another or is equally near two boxes is a drawing problem.
 
+A readable step that follows an unreadable or missing drawing, or whose heading has no key, still has to hold every key of the last readable drawing, and every key stated since. Its splits, and any extra or restated keys, stay unchecked.
+
 ## What's proved, and what's tested
 
 The proofs of grading begin with the trees that were read from the drawings, and end at the verdicts, the offered trees and the exit code. They rest on the definitions of a B-tree in src/definition.stet, and of an allowed insertion in src/allowed.stet and `Course.allows`.
@@ -60,8 +62,8 @@ The proofs of grading begin with the trees that were read from the drawings, and
 Proved, for any trees and settings:
 - **Every allowed split is accepted, and no other.** After a B-tree, a readable step with a stated key is correct if the course's insertion can give its tree, and is otherwise a mistake.
 - A step is only called correct if it keeps all the keys of the drawing before and adds exactly the stated one, its keys are in order, every box is within the course's limits with one child for each gap, and its leaves are at one depth. The starting tree is correct exactly when it's a readable B-tree.
-- A readable step that leaves out its stated key is always a mistake.
-- A step is "partly checked" exactly when it's a B-tree that holds its stated key, but the drawing before it is unreadable, or isn't a B-tree. In that last case the stated key also has to be new, and the only change to the keys.
+- A readable step is always a mistake if it lacks its stated key, a key of the last readable drawing before it, or a key stated since.
+- A step is "partly checked" exactly when it's a B-tree with a stated key and lacks none of those, but the drawing before it is unreadable, or isn't a B-tree. In that last case the stated key also has to be new, and the only change to the keys.
 - A drawing that's found unreadable gets a drawing problem, and no mistake. Every step that's found in the file gets a verdict.
 - Of the faulty steps that have a stated key and follow a readable B-tree, the first is offered a tree, and so is the first that's a mistake. No other step is.
 - An offered tree comes from the previous one by the course's insertion, so it's a B-tree with the right keys, and it would pass. If the key was already there, it's the previous tree.

@@ -31,7 +31,13 @@ pub data Graded {
 }
 
 // The one verdict that a drawing can get. A tree is none if its drawing couldn't be read.
-spec fn verdict_due(heading: Heading, before: Node?, after: Node?, course: Course) -> Verdict {
+spec fn verdict_due(
+  heading: Heading,
+  before: Node?,
+  after: Node?,
+  lacks_due_key: Bool,
+  course: Course,
+) -> Verdict {
   drawn = after else return :drawing_problem
   if heading is :insert(some(key)) and before is some(previous) {
     if is_btree(previous, course) {
@@ -45,6 +51,7 @@ spec fn verdict_due(heading: Heading, before: Node?, after: Node?, course: Cours
 
   match heading {
     :start => :correct
+    :insert(_) if lacks_due_key => :mistake
     :insert(none) => :drawing_problem
     :insert(some(key)) => if holds(drawn, key) { :partly_checked } else { :mistake }
   }
@@ -56,6 +63,7 @@ spec fn has_verdict_due(results: [Graded], at: Int, course: Course) -> Bool {
     graded.section.heading,
     tree_before(results, at),
     tree_in(graded.reading),
+    lacks_a_due_key(results, at),
     course,
   ) and (graded.verdict is :mistake) == not graded.mistakes.is_empty()
 }
@@ -108,7 +116,8 @@ spec fn is_corrected_rightly(results: [Graded], at: Int, course: Course) -> Bool
       correction.tree == previous
     } else {
       is_allowed(previous, key, correction.tree, course)
-        and verdict_due(results[at].section.heading, previous, correction.tree, course) is :correct
+        and verdict_due(results[at].section.heading, previous, correction.tree, false, course)
+          is :correct
     }
 }
 
@@ -168,9 +177,10 @@ pub fn grade(text: Str, course: Course) -> List<Graded> {
   }
 
   var results = List<Graded>(), before: Node? = none
-  var corrected = List<Verdict>()
+  var due = List<Int>(), corrected = List<Verdict>()
   for section in sheet.sections(text) {
     invariant before == tree_before(results, results.size)
+    invariant every key: Int { due.has(key) == is_due(results, key) }
     invariant every at in 0..results.size {
       (results[at].correction is not none) == is_owed_correction(results, at, course)
     }
@@ -182,7 +192,7 @@ pub fn grade(text: Str, course: Course) -> List<Graded> {
     invariant (corrected.has(:mistake) or corrected.has(:drawing_problem))
       == any at in 0..results.size { is_correctable(results, at, course) }
 
-    var graded = grade_section(section, before, course)
+    var graded = grade_section(section, before, due, course)
 
     // A drawing problem doesn't use up the correction that the first mistake is owed.
     is_owed = graded.verdict is :mistake | :drawing_problem
@@ -194,6 +204,12 @@ pub fn grade(text: Str, course: Course) -> List<Graded> {
     }
 
     before = graded.reading.tree()
+    if before is some(drawn) {
+      due = drawn.all_keys()
+    } else if section.heading is :insert(some(key)) {
+      due.push(key)
+    }
+
     spec earlier = results
     results.push(graded)
     prove every at in 0..earlier.size {
@@ -227,11 +243,19 @@ fn read_section(section: Section) -> Reading {
   })
 }
 
-// `before` is none if the previous drawing couldn't be read.
-fn grade_section(section: Section, before: Node?, course: Course) -> Graded {
+// `before` is none if the previous drawing couldn't be read. `due` has the keys of the last one
+// that could, and those that were stated since.
+fn grade_section(section: Section, before: Node?, due: [Int], course: Course) -> Graded {
+  proved require if before is some(previous) {
+    every key in due { holds(previous, key) }
+  }
+
+  spec lacks_due_key = result.reading is :clear(drawn)
+    and any key in due { not holds(drawn.tree, key) }
   claim result.section == section and result.correction is none
   claim result.reading == read_section(section)
-  claim result.verdict == verdict_due(section.heading, before, tree_in(result.reading), course)
+  claim result.verdict
+    == verdict_due(section.heading, before, tree_in(result.reading), lacks_due_key, course)
   claim (result.verdict is :mistake) == not result.mistakes.is_empty()
   claim if result.verdict is :correct { may_pass(section.heading, result.reading, before, course) }
   claim if lacks_its_key(result) { result.verdict is :mistake }
@@ -245,8 +269,8 @@ fn grade_section(section: Section, before: Node?, course: Course) -> Graded {
 
   mistakes = match (section.heading, before) {
     (:insert(some(key)), some(previous)) => step.mistakes(previous, key, after, course)
-    (:insert(some(key)), none) => step.mistakes_alone(key, after, course)
-    else => step.tree_mistakes(after, course)
+    (:insert(stated), _) => step.mistakes_alone(due, stated, after, course)
+    (:start, _) => step.tree_mistakes(after, course)
   }
 
   has_sound_basis = before is some(previous) and shape.flaws(previous, course).is_empty()

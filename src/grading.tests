@@ -28,7 +28,7 @@ test "only the first mistake is corrected" {
 
 test "a drawing problem is corrected too, if it comes first" {
   expect verdicts("insert 1\n[1\ninsert 2\n[1 2]\ninsert 3\ninsert 4\n[4]\ninsert 5\n[5]")
-    == "correct drawing_problem* partly_checked drawing_problem partly_checked mistake*"
+    == "correct drawing_problem* partly_checked drawing_problem mistake mistake*"
 }
 
 test "a step after a broken tree is checked as far as it can be" {

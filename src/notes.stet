@@ -49,6 +49,7 @@ fn mistake_note(mistake: Mistake, drawn: Drawing, places: Map<Int, Span>, course
     :already_there(key) => note([], "{key} is in the tree already, so it can't be added")
     :not_added(key) => note([], "{key} was to be inserted, but it isn't here")
     :lost(key) => note([], "{key} was in the previous tree, but it's gone")
+    :overdue(key) => note([], "{key} should be in the tree by now, but it isn't")
     :extra(key) => note(
       [places.get(key) else panic("an extra key is in the drawing")],
       "{key} wasn't in the previous tree, and isn't the key to insert",

@@ -50,7 +50,7 @@ test "control characters and wide ones aren't echoed" {
 
 test "the summary counts each kind of step" {
   expect summary_of("insert 1\n[1]") == "1 of 1 step correct"
-  expect summary_of("insert 1\n[2]\ninsert 3\n[\ninsert 4\n[4]")
+  expect summary_of("insert 1\n[]\ninsert 3\n[\ninsert 4\n[3 4]")
     == "0 of 3 steps correct, 1 with a mistake, 1 with a drawing problem, 1 partly checked"
   expect summary_of("[2 1]")
     == "no steps, since no heading says \"insert KEY\", a mistake in the starting tree"

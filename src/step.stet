@@ -11,6 +11,7 @@ pub type Mistake =
   | already_there(key: Int)
   | not_added(key: Int)
   | lost(key: Int)
+  | overdue(key: Int)  // An earlier drawing or heading has this key.
   | extra(key: Int)
   | wrong_splits(closest: Insertion)  // The tree is sound, but the insertion doesn't lead to it.
 
@@ -20,13 +21,19 @@ pub fn tree_mistakes(drawn: Node, course: Course) -> List<Mistake> {
   shape.flaws(drawn, course).map(flaw => Mistake.flaw(flaw))
 }
 
-// What can be told of a step when the tree before it isn't known.
-pub fn mistakes_alone(key: Int, after: Node, course: Course) -> List<Mistake> {
-  claim result.is_empty() == (is_btree(after, course) and holds(after, key))
+// What can be told of a drawing without both a stated key and the tree before it. `due` has the
+// earlier keys that it's known to need.
+pub fn mistakes_alone(due: [Int], stated: Int?, after: Node, course: Course) -> List<Mistake> {
+  claim result.is_empty()
+    == (is_btree(after, course)
+      and (if stated is some(key) { holds(after, key) } else { true })
+      and every key in due { holds(after, key) })
 
+  has = Set.of(after.all_keys())
   var found = tree_mistakes(after, course)
-  if not after.all_keys().has(key) { found.push(:not_added(key)) }
-  found
+  if stated is some(key) and not has.has(key) { found.push(:not_added(key)) }
+  overdue = Set.of(due).keys().filter(key => not has.has(key) and stated != key)
+  found + overdue.sorted().map(key => Mistake.overdue(key))
 }
 
 // If `before` isn't a B-tree, no splits follow from it, so those aren't checked.
