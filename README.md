@@ -65,6 +65,7 @@ Proved, for any trees and settings:
 - A readable step is always a mistake if it lacks its stated key, a key of the last readable drawing before it, or a key stated since.
 - A step is "partly checked" exactly when it's a B-tree with a stated key and lacks none of those, but the drawing before it is unreadable, or isn't a B-tree. In that last case the stated key also has to be new, and the only change to the keys.
 - A drawing that's found unreadable gets a drawing problem, and no mistake. Every step that's found in the file gets a verdict.
+- If a file's drawings are all correct, and a copy has the same headings and the same trees, except that some can't be read, the copy has no mistake.
 - Of the faulty steps that have a stated key and follow a readable B-tree, the first is offered a tree, and so is the first that's a mistake. No other step is.
 - An offered tree comes from the previous one by the course's insertion, so it's a B-tree with the right keys, and it would pass. If the key was already there, it's the previous tree.
 - Once the command line is parsed, its settings are the ones that are used, and are refused only if no split could meet them. With `--split either`, an early split has to be able to.

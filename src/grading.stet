@@ -291,3 +291,34 @@ fn correction_for(graded: Graded, before: Node?, course: Course) -> Insertion? {
   :insert(some(key)) = graded.section.heading else return none
   step.correct_next(try before, key, graded.reading.tree() else tree.empty(), course)
 }
+
+// `right` is a run of correct steps, and `smudged` is that run with some drawings unreadable.
+spec fn is_smudged_copy(smudged: [Graded], right: [Graded]) -> Bool {
+  smudged.size == right.size and every at in 0..right.size {
+    right[at].verdict is :correct
+      and smudged[at].section.heading == right[at].section.heading
+      and (smudged[at].reading is not :clear(_)
+        or tree_in(smudged[at].reading) == tree_in(right[at].reading))
+  }
+}
+
+pub proof fn smudges_earn_no_mistake(smudged: Str, right: Str, course: Course, at: Int) {
+  require is_smudged_copy(grade(smudged, course), grade(right, course))
+  require 0 <= at < grade(smudged, course).size
+  claim grade(smudged, course)[at].verdict is not :mistake
+
+  due_keys_are_kept(grade(smudged, course), grade(right, course), course, at)
+}
+
+proof fn due_keys_are_kept(smudged: [Graded], right: [Graded], course: Course, at: Int) {
+  require is_smudged_copy(smudged, right), 0 <= at < right.size
+  require every each in 0..right.size { passes_rightly(right, each, course) }
+  require every each in 1..right.size { right[each].section.heading is not :start }
+  claim every key: Int {
+    if is_due(smudged[..at], key) {
+      right[at].reading is :clear(drawn) and holds(drawn.tree, key)
+    }
+  }
+
+  if at > 0 { due_keys_are_kept(smudged, right, course, at - 1) }
+}
