@@ -1,5 +1,5 @@
 // These tests run the real main on a simulated machine.
-import server/scenarios { CommandResult, run_command, start_command }
+import server/scenarios { CommandResult, run_command, start_command, write_file }
 
 // Right if the lower of two middle keys may move up.
 const lower_split = "[1 2 3]\ninsert 4\n  [2]\n /   \\\n[1] [3 4]\n"
@@ -209,6 +209,45 @@ test "a step that's hidden in an unreadable drawing doesn't make its key a mista
     expect run_command("-k 2 --brief", input: input) == CommandResult {
       exit_code: 3,
       stdout: "-: 0 of 2 steps correct, 1 with a drawing problem, 1 partly checked\n",
+    }
+  })
+}
+
+test "everyday headings are read" with scenarios {
+  input = """
+    # Step #0: insert 99
+    [10 20]  #2 keys
+    Step #1: insert 30  # the root splits
+       [20]
+       /  \\
+    [10]  [30]
+    (insert 40)
+       [20]
+       /  \\
+    [10]  [30 40]
+    STEP#3 insert(50)
+       __[20 40]_
+      /     |    \\
+    [10]  [30]  [50]
+    Insert 60.
+       __[20 40]_
+      /     |    \\
+    [10]  [30]  [50 60]
+    """
+  with_tool(() => {
+    expect run_command("-k 2 --brief", input: input)
+      == CommandResult { stdout: "-: 4 of 4 steps correct\n" }
+  })
+}
+
+test "a fraction isn't a key, and a remark beside a box isn't a heading" with scenarios {
+  with_tool(() => {
+    write_file("a.txt", "[1]\ninsert 3.5\n[1 3]\n")
+    write_file("b.txt", "[10 20] (insert 30)\n[30]\n")
+    expect run_command("-k 4 --brief a.txt b.txt") == CommandResult {
+      exit_code: 3,
+      stdout: "a.txt: 0 of 1 step correct, 1 with a drawing problem\n"
+        + "b.txt: no steps, since no heading says \"insert KEY\", a drawing problem in the starting tree\n",
     }
   })
 }

@@ -42,3 +42,8 @@ test "a heading needs exactly one key" {
 test "a second start isn't a heading" {
   expect sections("insert 1\nstart")[1].rows == [SourceRow { line: 2, text: "start" }]
 }
+
+test "a heading may have a step number, parentheses or a full stop" {
+  heading = each("Step #1: insert 30", "(insert 30)", "insert(30)", "Insert 30.")
+  expect headings(heading) == [:start, :insert(30)]
+}
