@@ -56,10 +56,14 @@ test "a drawing that shares its line with \"insert\" is a drawing problem" {
 test "no row of a drawing is lost, whatever is written beside it" (seed: u64) {
   var rng = random.new(seed)
   rows = sketch(random_tree(edit rng, rng.below(3)), edit rng).rows()
-  for at in 0..rows.size {
-    for remark in ["insert 7", "<- Insert: 7", "insert here", "start", "root"] {
+  plain = ["insert 7", "<- Insert: 7", "insert here", "start", "root", "Step #1: insert 7."]
+  in_parentheses = ["(insert 7)", "insert(7)", "(Insert 7.)", "(start)"]
+  for at, drawn in rows {
+    on_the_right = (plain[..] + in_parentheses).map(remark => "{drawn}  {remark}")
+    on_the_left = in_parentheses.map(remark => "{remark}  {drawn}")
+    for line in on_the_right + on_the_left {
       var remarked = copy rows
-      remarked[at] = "{rows[at]}  {remark}"
+      remarked[at] = line
       results = grade(remarked.join("\n"), course_of(2))
       expect results.map(graded => graded.section.rows.map(row => row.text)) == [remarked]
       expect results[0].verdict is :drawing_problem

@@ -47,3 +47,52 @@ test "a heading may have a step number, parentheses or a full stop" {
   heading = each("Step #1: insert 30", "(insert 30)", "insert(30)", "Insert 30.")
   expect headings(heading) == [:start, :insert(30)]
 }
+
+test "a heading gives its key, however it's labeled, wrapped and ended" (key: Int) {
+  for label in ["", "Step #1: ", "STEP#12 ", "(step  #3) ", "[Step\u{a0}#4] ", "(a)", "2. "] {
+    for (open, middle, close) in [
+      ("", " ", ""),
+      ("(", " ", ")"),
+      ("", "(", ")"),
+      ("(", ": (", "))"),
+    ] {
+      for comment in ["", " # step #2: insert 7", "#2"] {
+        opening = "{label}{open}Insert{middle}{key}"
+        for ending in [close, ".{close}", "{close}."] {
+          expect headings(opening + ending + comment) == [:start, :insert(key)]
+        }
+
+        for ending in [".5{close}", "..{close}", ".{close}.", ". 5{close}", " 5.{close}"] {
+          expect headings(opening + ending + comment) == [:start, :insert(none)]
+        }
+      }
+    }
+  }
+}
+
+test "the start's heading may be in parentheses" {
+  expect sections("\n(Start)\n[1]") == sections("\nStart\n[1]")
+}
+
+test "a # begins a comment, unless it's between the word \"step\" and a digit" {
+  word = each(
+    "step",
+    "STEP",
+    "a Step",
+    "(step",
+    "steps",
+    "footstep",
+    "éstep",
+    "1step",
+    "step:",
+    "step 1",
+    "",
+  )
+  space = each("", " ", "   ")
+  after = each("1", "07 x", " 1", "x", "-1", "#1", "")
+  lead = each("[1] ", "[1] step #9 ")
+  is_number = word is "step" | "STEP" | "a Step" | "(step" and after is "1" | "07 x"
+  kept = if is_number { "{lead}{word}{space}#{after}" } else { "{lead}{word}" }
+  expect sections("{lead}{word}{space}#{after} # step #2")[0].rows
+    == [SourceRow { line: 1, text: kept.trim_end() }]
+}
