@@ -33,7 +33,7 @@ Part of that report:
 
 ## Writing a file
 
-Draw the starting tree, or nothing for an empty one. Then for each step write `insert KEY` on a line of its own, and draw the tree after it. `#` begins a comment.
+Draw the starting tree, or nothing for an empty one. Then for each step write `insert KEY` on a line of its own, and draw the tree after it. A heading may also be written like `Step #1: insert 30`, `(insert 30)`, `insert(30)` or `Insert 30.` A `#` begins a comment, unless it's between the word `step` and a digit.
 
        __[20 40]__
       /     |     \

@@ -20,16 +20,16 @@ pub fn sections(text: Str) -> List<Section> {
 
   var done = List<Section>(), current = Section { heading: :start, line: 1, rows: [] }
   for index, whole_line in text.lines() {
-    (before_comment, comment) = whole_line.cut('#')
+    before_comment = without_comment(whole_line)
+    has_comment = before_comment.size < whole_line.size
     content = unicode.trim(before_comment)
-    if content.is_empty() and (comment is not none or current.rows.is_empty()) { continue }
+    if content.is_empty() and (has_comment or current.rows.is_empty()) { continue }
 
-    words = unicode.words(content.lower_ascii().replace(":", " ")).map(word => copy word)
-
-    // A heading's label is ignored, so part of a drawing mustn't be taken for one.
-    if words.find("insert") is some(at) and not page.has_drawing(words[..at].join(" ")) {
+    spaced = content.lower_ascii().replace(":", " ")
+    words = unicode.words(spaced.replace("(", " ").replace(")", " ")).map(word => copy word)
+    if words.find("insert") is some(at) and not is_beside_drawing(spaced, words, at) {
       done.push(without_trailing_blanks(current))
-      key = if words[at + 1..] is [word] { word.replace("\u{2212}", "-").to_int() } else { none }
+      key = key_in(words[at + 1..])
       current = Section { heading: :insert(key), line: index + 1, rows: [] }
     } else if words == ["start"] and done.is_empty() and current.rows.is_empty() {
       current.line = index + 1
@@ -39,6 +39,36 @@ pub fn sections(text: Str) -> List<Section> {
   }
 
   done + [without_trailing_blanks(current)]
+}
+
+// Any # begins a comment, except the one in "Step #1".
+fn without_comment(line: Str) -> Str {
+  for at, byte in line.bytes {
+    if byte == '#' and not is_step_number(line[..at], line[at + 1..]) { return line[..at] }
+  }
+
+  line
+}
+
+// Whether a # with this text on either side of it numbers a step.
+fn is_step_number(before: Str, after: Str) -> Bool {
+  (label, _) = unicode.split_suffix_where(before, c => c.is_space())
+  (_, word) = unicode.split_suffix_where(label, c => unicode.is_letter(c) or unicode.is_digit(c))
+  word.equals_no_case_ascii("step") and after.get(0) is some('0'..='9')
+}
+
+// Whether `words[at]`, the "insert" in `line`, is just a remark on a row of a drawing. A heading's
+// label is ignored, so part of a drawing mustn't be taken for one. A remark may also be to the left
+// of the row, if it takes a parenthesis to set its "insert" apart.
+fn is_beside_drawing(line: Str, words: [Text], at: Int) -> Bool {
+  if page.has_drawing(words[..at].join(" ")) { return true }
+
+  words[at + 1..].any(word => page.has_drawing(word)) and not unicode.words(line).has("insert")
+}
+
+// The words after "insert" have to be one whole number, and at most one full stop.
+fn key_in(words: [Text]) -> Int? {
+  words.join(" ").trim_suffix(".").trim_end().replace("\u{2212}", "-").to_int()
 }
 
 fn without_trailing_blanks(take section: Section) -> Section {
