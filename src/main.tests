@@ -251,3 +251,29 @@ test "a fraction isn't a key, and a remark beside a box isn't a heading" with sc
     }
   })
 }
+
+test "a file in UTF-16 is refused, and the others are graded" with scenarios {
+  with_tool(() => {
+    write_file("ann.txt", "insert 1\n[1]\n")
+    write_file("wide.txt", "insert 1\n[1]\n".bytes.flat_map(byte => [byte, 0]))
+    write_file("cy.txt", "insert 1\n[2]\n")
+    expect run_command("-k 2 --brief ann.txt wide.txt cy.txt") == CommandResult {
+      exit_code: 2,
+      stdout: "ann.txt: 1 of 1 step correct\ncy.txt: 0 of 1 step correct, 1 with a mistake\n",
+      stderr: "treegrade: \"wide.txt\" isn't UTF-8 text\n",
+    }
+  })
+}
+
+test "a file may have 1,000,000 bytes, and no more" with scenarios {
+  with_tool(() => {
+    largest = "insert 1\n[1] #".pad_end(1_000_000, 'x')
+    write_file("largest", largest)
+    write_file("huge", largest + "x")
+    expect run_command("-k 2 --brief huge largest") == CommandResult {
+      exit_code: 2,
+      stdout: "largest: 1 of 1 step correct\n",
+      stderr: "treegrade: \"huge\" is larger than 1,000,000 bytes\n",
+    }
+  })
+}
