@@ -99,6 +99,13 @@ fn grade_file(path: Path?, name: Str, course: Course, options: Options) -> Outco
     grading.grade.calls.size == 1 and fits_the_verdicts(result.exit_code)
   }
 
+  // What's graded is the whole of a file that could be homework.
+  claim before grading.grade(text, _) {
+    any io.Reader.read_all(_, _) returned bytes {
+      bytes.size <= 1_000_000 and not bytes.has(0) and text == bytes.utf8_lossy()
+    }
+  }
+
   bytes = io.reader_or_stdin(path).read_all() catch e {
     Log.line("treegrade: {e}")
     return :error

@@ -277,3 +277,36 @@ test "a file may have 1,000,000 bytes, and no more" with scenarios {
     }
   })
 }
+
+type Handed = good | wrong | missing | binary(before: List<u8>, after: List<u8>)
+
+test "files that are refused leave the others' reports as they were" (
+  first: Handed,
+  second: Handed,
+  third: Handed,
+) with scenarios {
+  with_tool(() => {
+    var names = "", stdout = "", stderr = ""
+    for at, handed in [first, second, third] {
+      name = "file{at}"
+      names.add(" {name}")
+      match handed {
+        :good | :wrong => {
+          write_file(name, if handed is :good { "insert 1\n[1]" } else { "insert 1\n[2]" })
+          stdout.add("== {name} ==\n{run_command("-k 2 {name}").stdout}")
+        }
+        :missing => stderr.add("treegrade: \"{name}\": no such file or folder\n")
+        :binary(before, after) => {
+          write_file(name, before + [0] + after)
+          stderr.add("treegrade: \"{name}\" isn't UTF-8 text\n")
+        }
+      }
+    }
+
+    expect run_command("-k 2{names} -", input: "[1]\u{0}") == CommandResult {
+      exit_code: 2,
+      stdout,
+      stderr: stderr + "treegrade: \"standard input\" isn't UTF-8 text\n",
+    }
+  })
+}

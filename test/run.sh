@@ -33,6 +33,14 @@ printf 'insert 1\n[1] \377\n' > garbled
 expect_exit 3 "$PROGRAM" --max-keys 2 garbled
 expect_text out 'Drawing problem at line 2, column 5'
 
+# An endless file is refused for its size, whatever is in it.
+expect_exit 2 timeout 10 "$PROGRAM" --max-keys 2 --brief /dev/zero mended
+expect_text err '"/dev/zero" is larger than 1,000,000 bytes'
+expect_text out 'mended: 1 of 1 step correct'
+yes | expect_exit 2 timeout 10 "$PROGRAM" --max-keys 2
+expect_text err '"standard input" is larger than 1,000,000 bytes'
+test ! -s out
+
 expect_exit 2 "$PROGRAM" --max-keys 2 missing
 expect_text err 'no such file or folder'
 
