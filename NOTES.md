@@ -16,6 +16,7 @@
 5. The tree that I'm offered for my first faulty step is right: if I copy it in, the step passes, unless its key was already there.
 6. A readable step that lacks a key of the last readable drawing before it, or a key stated since, is always a mistake.
 7. If all my steps are right, making some of my drawings unreadable never earns me a mistake.
+8. A refused file never keeps the others from being graded.
 
 ## Other rules
 - A wrong key or split that's carried on isn't counted again. A fault in the tree itself, such as an overfull box, is a mistake in every drawing that has it.
@@ -36,7 +37,7 @@
 - But if the text before `insert` begins like a line or a frame, or has brackets with no letter in them, the line is a row of a drawing, and its words are a drawing problem. The same goes for a line with a box or a line after `insert`, if that word touches a parenthesis, as in `(insert 30)  [20]`.
 - A heading without exactly one key, a step with no drawing and a file with no steps count as drawing problems.
 - Keys fit in 64 bits, and a comma or an underscore always separates two keys.
-- Files are read as UTF-8, with LF or CR LF line endings. One in UTF-16 gets drawing problems.
+- Files are read as UTF-8, with LF or CR LF line endings. A byte that isn't UTF-8 is only a drawing problem, unless it's zero. A file that's too large is refused for that, whatever is in it.
 - A drawing of more than 64 levels, which can't be a B-tree, is a drawing problem.
 - An early split needs boxes of at least 3 keys. With `--split either`, the minimum is that of an early split.
 - With several files, the exit code is the first of 2, 1, 3 and 0 that applies to any.

@@ -22,6 +22,8 @@ Part of that report:
 
 `^` marks a mistake in the algorithm, and `?` a drawing problem. Name several files to grade a class, with `--brief` for one line each, or none to read standard input. The exit code is 0 if all is correct, 1 for a mistake, 3 for drawing problems alone, and 2 for a wrong option or a file that can't be read.
 
+A file is refused if it's larger than 1,000,000 bytes, or has a zero byte in it, as photos, word-processor files and UTF-16 text do. So is standard input. Like a file that can't be read, it gets one line on standard error and no report, the other files are still graded, and the exit code is 2.
+
 ## The course's settings
 
 | Option | Meaning |
@@ -69,12 +71,13 @@ Proved, for any trees and settings:
 - Of the faulty steps that have a stated key and follow a readable B-tree, the first is offered a tree, and so is the first that's a mistake. No other step is.
 - An offered tree comes from the previous one by the course's insertion, so it's a B-tree with the right keys, and it would pass. If the key was already there, it's the previous tree.
 - Once the command line is parsed, its settings are the ones that are used, and are refused only if no split could meet them. With `--split either`, an early split has to be able to.
-- With settings that are accepted, the exit code is 2 if a file can't be read or writing the report fails. Otherwise it's 1 if any drawing is a mistake, 0 if every file has a step and all its drawings are correct, and else 3. (A closed pipe stops the program before that, with 141.)
+- A file that can't be read, is larger than 1,000,000 bytes or has a zero byte is refused, and isn't graded or reported on. Every other file is graded, whichever were refused, unless writing a report fails.
+- With settings that are accepted, the exit code is 2 if a file is refused or writing the report fails. Otherwise it's 1 if any drawing is a mistake, 0 if every file has a step and all its drawings are correct, and else 3. (A closed pipe stops the program before that, with 141.)
 
 Only tested:
 - **Reading the drawings, including which lines count as unclear.** Generated drawings in a student's style, with frames, any separators, uneven spacing and long, bent lines, have to be read as the tree that they show. Smudged ones, and every small scribble in a few places, have to be read or refused just as a separate, slow model says. Straight lines that cross have to be refused, unless they look just like two that run side by side.
 - That the definition of an allowed insertion is the one that courses mean. The grader is compared with a second model that lists every allowed tree, on generated runs with capacities of 2 to 6 and any settings.
-- Dividing a file at its headings, parsing the command line, and the exit code for a wrong option.
+- Dividing a file at its headings, parsing the command line, the exit code for a wrong option, and the line that a refused file gets.
 - That an offered tree keeps the allowed splits of a faulty drawing, and that it's printed so as to pass when it's copied in.
 - Which mistakes are listed for a step, and the report's words, marks and summary, including its sentence about each split.
 - That no file crashes the program, and its speed on very large ones.

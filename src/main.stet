@@ -6,6 +6,8 @@ import ./course { Course, Promotion, Timing, smaller_half }
 import ./grading { Graded }
 import ./report
 
+const max_file_bytes = 1_000_000
+
 type MaxKeys = Int where it >= 2, "has to be at least 2"
 type MinKeys = Int where it >= 1, "has to be at least 1"
 
@@ -69,7 +71,12 @@ spec fn passes(results: [Graded]) -> Bool {
   results.size > 1 and every graded in results { graded.verdict is :correct }
 }
 
-spec fn is_file_unread() -> Bool { io.reader_or_stdin failed _ or io.Reader.read_all failed _ }
+// `read_all` fails for a file that's too large, as it does for one that can't be read.
+spec fn is_file_refused() -> Bool {
+  io.reader_or_stdin failed _
+    or io.Reader.read_all failed _
+    or any io.Reader.read_all(_, _) returned bytes { bytes.has(0) }
+}
 
 // What the exit code has to be, going by all the files that have been graded.
 spec fn fits_the_verdicts(exit_code: u8) -> Bool {
@@ -92,12 +99,43 @@ fn outcome_of(results: [Graded]) -> Outcome {
   if is_all_correct { :all_correct } else { :drawing_problem }
 }
 
-// A file that can't be read is reported, and doesn't keep the others from being graded.
+// If the file is refused, this says why on standard error.
+fn read_homework(path: Path?) -> Text? {
+  claim before io.Reader.read_all(_, limit) { limit == 1_000_000 }
+
+  reader = io.reader_or_stdin(path) catch e {
+    Log.line("treegrade: {e}")
+    return none
+  }
+
+  name = quoted_line(reader.name)
+  bytes = reader.read_all(max_file_bytes) catch e {
+    if e.reason is :too_large {
+      Log.line("treegrade: {name} is larger than 1,000,000 bytes")
+    } else {
+      Log.line("treegrade: {e}")
+    }
+
+    return none
+  }
+
+  // Any other byte that isn't UTF-8 is only a drawing problem, and does no harm in a comment.
+  if bytes.has(0) {
+    Log.line("treegrade: {name} isn't UTF-8 text")
+    return none
+  }
+
+  bytes.utf8_lossy()
+}
+
 fn grade_file(path: Path?, name: Str, course: Course, options: Options) -> Outcome {
-  claim if succeeds { (result is :error) == is_file_unread() }
+  claim if succeeds { (result is :error) == is_file_refused() }
   claim if succeeds and result is not :error {
     grading.grade.calls.size == 1 and fits_the_verdicts(result.exit_code)
   }
+
+  claim fails == io.with_stdout failed _
+  claim if is_file_refused() { io.with_stdout never called }
 
   // What's graded is the whole of a file that could be homework.
   claim before grading.grade(text, _) {
@@ -106,12 +144,8 @@ fn grade_file(path: Path?, name: Str, course: Course, options: Options) -> Outco
     }
   }
 
-  bytes = io.reader_or_stdin(path).read_all() catch e {
-    Log.line("treegrade: {e}")
-    return :error
-  }
-
-  results = grading.grade(bytes.utf8_lossy(), course)
+  text = read_homework(path) else return :error
+  results = grading.grade(text, course)
   title = printf.replace_control_chars(name)
   io.with_stdout(print => {
     if not options.brief {
@@ -126,10 +160,14 @@ fn grade_file(path: Path?, name: Str, course: Course, options: Options) -> Outco
 }
 
 fn grade_files(options: Options, course: Course) -> Outcome {
-  claim if succeeds { (result is :error) == is_file_unread() }
+  claim if succeeds { (result is :error) == is_file_refused() }
   claim if succeeds and result is not :error {
     grading.grade.calls.size == max(options.files.size, 1) and fits_the_verdicts(result.exit_code)
   }
+
+  // A refused file doesn't keep the others from being graded. Only a report that's lost does.
+  claim fails == io.with_stdout failed _
+  claim if succeeds { grade_file.calls.size == max(options.files.size, 1) }
 
   if options.files.is_empty() { return grade_file(none, "-", course, options) }
 
@@ -154,7 +192,7 @@ fn main() -> u8 {
   claim cli.read<Options> failed _ or course_from called
   claim after course_from(_) returned _ { grade_files called }
   claim if grade_files called {
-    if is_file_unread() or grade_files failed _ { result == 2 } else { fits_the_verdicts(result) }
+    if is_file_refused() or grade_files failed _ { result == 2 } else { fits_the_verdicts(result) }
   }
 
   options = cli.read<Options>("treegrade") catch e { return cli.report(e) }

@@ -1,5 +1,5 @@
 #!/usr/bin/env python3
-"""Runs the built program, $PROGRAM, on files far larger than any homework."""
+"""Runs the built program, $PROGRAM, on files of up to the limit of 1,000,000 bytes."""
 import os
 import subprocess
 
@@ -39,22 +39,33 @@ def full_tree(height):
     return "".join("".join(row) + "\n" for row in rows)
 
 
-# A tree of 59,048 keys, whose correction is copied back in.
-before = full_tree(9) + "insert 1\n"
-report = grade(before, 2, 3)
-offered = report.split("A correct next tree:\n")[1].splitlines()
-assert sum("splits" in line for line in offered) == 10
+# A tree of 6,560 keys, and one of 2,186, which leaves room to copy its correction back in.
+for height in [7, 6]:
+    before = full_tree(height) + "insert 1\n"
+    report = grade(before, 2, 3)
+    offered = report.split("A correct next tree:\n")[1].splitlines()
+    assert sum("splits" in line for line in offered) == height + 1
 grade(before + "\n".join(line for line in offered if line.startswith("    ")), 2, 0)
 
-# A thousand steps.
-steps = (f"insert {n}\n{list(range(n + 1))}\n" for n in range(1000))
-assert grade("".join(steps), 1000, 0).endswith("1,000 of 1,000 steps correct\n")
+# Very many steps.
+steps = (f"insert {n}\n{list(range(n + 1))}\n" for n in range(650))
+assert grade("".join(steps), 1000, 0).endswith("650 of 650 steps correct\n")
+assert "30,000 of 60,000 steps correct" in grade("insert 1\n[1]\ninsert 1\n[]\n" * 30_000, 2, 1)
+
+# Very many keys that are overdue, after very many missing drawings.
+steps = (f"insert {n}\n" for n in range(40_000, 80_000))
+report = grade(f"{list(range(40_000))}\n{''.join(steps)}insert\n[]", 40_000, 1)
+assert report.count("by now") == 80_000
+
+# A heading that's all step numbers.
+grade("Step #1 " * 124_000 + "(insert 1)\n[1]", 2, 0)
 
 # Very many findings on one row, of each kind.
 assert grade(str(list(range(100_000, 0, -1))), 100_000, 1).count("Mistake at") == 99_999
 for piece in ["[", "+ ", "/ ", "[1]"]:
     assert grade(piece * 100_000, 2, 3).count("Drawing problem at") >= 99_999
-grade("+-+ " * 100_000 + "\n" + "|1| " * 100_000 + "\n" + "+-" * 200_000, 2, 3)
+grade("+-+ " * 83_000 + "\n" + "|1| " * 83_000 + "\n" + "+-" * 166_000, 2, 3)
+grade("/\\" * 500_000, 2, 3)
 
 # A very long line, and a very deep tree.
 grade("[2]\n" + "| |\n" * 100_000 + "|  \\\n[1] [3]\ninsert 4\n [2]\n / \\\n[1] [3 4]", 2, 0)
