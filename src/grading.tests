@@ -53,6 +53,11 @@ test "a drawing that shares its line with \"insert\" is a drawing problem" {
     == "correct drawing_problem*"
 }
 
+test "\"insert\" to the left of a row of lines doesn't cut the drawing in two" {
+  expect verdicts("[1 2]\ninsert 3\n          [2]\ninsert -> / \\\n        [1] [3]")
+    == "correct drawing_problem*"
+}
+
 test "no row of a drawing is lost, whatever is written beside it" (seed: u64) {
   var rng = random.new(seed)
   rows = sketch(random_tree(edit rng, rng.below(3)), edit rng).rows()
