@@ -150,6 +150,31 @@ test "sliding a row of a correct drawing sideways never makes it a mistake" {
   expect verdict is :correct | :drawing_problem
 }
 
+test "a remark on either side of any row of a right step never makes it a mistake" (
+  plan: CoursePlan,
+  seed: u64,
+) {
+  var rng = random.new(seed), before = tree.empty(), after = tree.empty()
+  keys = shuffled_keys(rng.between(1, 15), seed)
+  for key in keys {
+    before = after
+    after = allowed_trees(before, key, plan.course())[0]
+  }
+
+  start = "{layout.draw(before).join("\n")}\ninsert {keys[keys.size - 1]}\n"
+  rows = sketch(after, edit rng).rows()
+  for at, row in rows {
+    for remark in ["insert", "insert 7.", "Insert here ->", "(insert 7)", "Step #1: insert 7"] {
+      for line in ["{row}  {remark}", "{remark}  {row}"] {
+        var remarked = copy rows
+        remarked[at] = line
+        expect grade(start + remarked.join("\n"), plan.course())
+          .all(graded => graded.verdict is not :mistake)
+      }
+    }
+  }
+}
+
 test "a student's own drawings pass, unless a smudge has made one unclear" (
   plan: CoursePlan,
   seed: u64,
