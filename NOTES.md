@@ -32,9 +32,9 @@
 - A drawing is read in three stages: boxes, lines, and then how they connect. Only the first stage that has problems is reported.
 - Depth goes by lines, not by rows on the page. The root is at depth 0, and leaves are compared with the leftmost one.
 - A line with the word `insert` is a heading, as in `Step 2: Insert 30`. The first drawing may have the heading `start`.
+- But if the text before `insert` begins like a line or a frame, or has brackets with no letter in them, the line is a row of a drawing, and its words are a drawing problem. So is one with a piece of a line after its last letter, as `insert -> / \` does, or that has any part of a drawing after an `insert` that touches a parenthesis, as `(insert 30) [10 30]` does. `insert 30 [10 30]` is a heading with no key.
 - In a heading, colons and parentheses count as spaces. One full stop after the key is ignored, even in `insert(30).`, but `insert 3.5` has no key.
 - A `#` between the word `step`, in any case, and a digit doesn't begin a comment, unless the line's comment has already begun. Any white space may come before that `#`, and none after it. `footstep` and `1step` aren't that word.
-- But if the text before `insert` begins like a line or a frame, or has brackets with no letter in them, the line is a row of a drawing, and its words are a drawing problem. The same goes for a line with a box or a line after `insert`, if that word touches a parenthesis, as in `(insert 30)  [20]`.
 - A heading without exactly one key, a step with no drawing and a file with no steps count as drawing problems.
 - Keys fit in 64 bits, and a comma or an underscore always separates two keys.
 - Files are read as UTF-8, with LF or CR LF line endings. A byte that isn't UTF-8 is only a drawing problem, unless it's zero. A file that's too large is refused for that, whatever is in it.

@@ -56,6 +56,8 @@ test "a drawing that shares its line with \"insert\" is a drawing problem" {
 test "\"insert\" to the left of a row of lines doesn't cut the drawing in two" {
   expect verdicts("[1 2]\ninsert 3\n          [2]\ninsert -> / \\\n        [1] [3]")
     == "correct drawing_problem*"
+  expect verdicts("[1 2]\ninsert 3\n        [2]\n        / \\\ninsert |  [3]\n      [1]")
+    == "correct drawing_problem*"
 }
 
 test "no row of a drawing is lost, whatever is written beside it" (seed: u64) {

@@ -60,6 +60,20 @@ pub fn has_drawing(text: Str) -> Bool {
   })
 }
 
+// Whether there's a piece of a line after the last letter of some text. A bar between brackets
+// isn't one, and nor is the stroke in "1/2".
+pub fn ends_with_lines(text: Str) -> Bool {
+  (_, tail) = unicode.split_suffix_where(text, c => not unicode.is_letter(c))
+  var is_in_box = false, previous = ' '
+  for c in tail.chars {
+    if plain(c) is '/' | '|' | '\\' and not is_in_box and not previous.is_digit() { return true }
+    if c is '[' | ']' { is_in_box = c == '[' }
+    previous = c
+  }
+
+  false
+}
+
 pub fn read(lines: [Str]) -> Page {
   var ink = lines.map(line => line.char_list().map(c => plain(c)))
   var boxes = List<DrawnBox>(), problems = List<Problem>()

@@ -57,12 +57,15 @@ fn is_step_number(before: Str, after: Str) -> Bool {
   word.equals_no_case_ascii("step") and after.get(0) is some('0'..='9')
 }
 
-// Whether `words[at]`, the "insert" in `line`, is just a remark on a row of a drawing. A heading's
-// label is ignored, so part of a drawing mustn't be taken for one. A remark may also be to the left
-// of the row, if it takes a parenthesis to set its "insert" apart.
+// Whether `words[at]`, the "insert" in `line`, is just a remark on a row of a drawing.
 fn is_beside_drawing(line: Str, words: [Text], at: Int) -> Bool {
+  // A heading's label is ignored, so part of a drawing mustn't be taken for one.
   if page.has_drawing(words[..at].join(" ")) { return true }
 
+  // If a drawing were cut at a row of lines, either part could be graded as the whole tree.
+  if page.ends_with_lines(line) { return true }
+
+  // "insert 30 [10 30]" is a heading with no key, but "(insert 30) [10 30]" is a row.
   words[at + 1..].any(word => page.has_drawing(word)) and not unicode.words(line).has("insert")
 }
 

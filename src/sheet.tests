@@ -39,6 +39,12 @@ test "a heading needs exactly one key" {
     == [:start, :insert(none)]
 }
 
+test "a heading that's followed by a box, a blank or a remark has no key" {
+  expect headings(
+    each("insert [30]", "insert 30 [10 | 30]", "insert ___", "insert 1/2", "insert 30 // easy")
+  ) == [:start, :insert(none)]
+}
+
 test "a second start isn't a heading" {
   expect sections("insert 1\nstart")[1].rows == [SourceRow { line: 2, text: "start" }]
 }
