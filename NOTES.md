@@ -1,12 +1,7 @@
 # Notes
 
 ## Open questions about the spec
-- **Which course settings are there?** The spec names none. The program has four: the most and the fewest keys in a box, when a box splits, and which key moves up. They come from the command line, so a student's file can't change them.
-- **Are B+ trees meant too?** Taken as no. Each key appears once, and a split moves its key up without leaving a copy.
-- **What if a step inserts a key that's already there?** No drawing can add exactly that key and stay in order, so the step is a mistake, and the tree that's offered is the unchanged one.
-- **Is a step with an unclear drawing "faulty"?** Taken as yes, so it can get the correct next tree. The first mistake in the algorithm then gets one too.
-- **Should a slip cost a student two steps?** Each step is judged from the student's own previous drawing. So a step that puts back a lost or mistyped key is a mistake too, and one that goes on without it is correct. A step could also be allowed to follow the corrected tree.
-- **What should `--split either` do with an even capacity?** It takes the minimum of an early split, so `-k 4` lets a box have one key, and `-k 4 --min-keys 2` and `-k 2` are refused. It could accept those two, and allow only overflow splits there.
+None.
 
 ## Rules that must always hold
 1. A correct step is never marked wrong, whichever of the course's splits I chose.
@@ -19,9 +14,14 @@
 8. A refused file never keeps the others from being graded.
 
 ## Other rules
+- A course has four settings: the most and the fewest keys in a box, when a box splits, and which key moves up. They come from the command line, so a student's file can't change them.
+- B+ trees aren't accepted. Each key appears once, and a split moves its key up without leaving a copy.
+- A step that inserts a key that the drawing just before it already has is a mistake, and the tree that's offered is the unchanged one.
+- Each step is judged from the student's own previous drawing. So a step that puts back a lost or mistyped key is a mistake too, and one that goes on without it is correct.
 - A wrong key or split that's carried on isn't counted again. A fault in the tree itself, such as an overfull box, is a mistake in every drawing that has it.
 - After a drawing that's unreadable or isn't a B-tree, a step's splits can't be checked. If nothing else is wrong, it's "partly checked", and never "correct".
 - After an unreadable or missing drawing, or under a heading with no key, each missing key but the step's own gets one note that it "should be in the tree by now". These come last, in rising order.
+- A step with an unclear drawing counts as faulty, so it can get the correct next tree. The first mistake in the algorithm then gets one too.
 - A correct next tree needs a readable B-tree before it and a stated key. If the first faulty step lacks those, the next faulty step that has them gets it.
 - The correct next tree keeps whichever of the student's choices of split were allowed.
 - A box with the wrong number of lines down is a mistake. The right number, with two from one gap, is a drawing problem.
@@ -39,5 +39,5 @@
 - Keys fit in 64 bits, and a comma or an underscore always separates two keys.
 - Files are read as UTF-8, with LF or CR LF line endings. A byte that isn't UTF-8 is only a drawing problem, unless it's zero. A file that's too large is refused for that, whatever is in it.
 - A drawing of more than 64 levels, which can't be a B-tree, is a drawing problem.
-- An early split needs boxes of at least 3 keys. With `--split either`, the minimum is that of an early split.
+- An early split needs boxes of at least 3 keys. With `--split either`, the minimum is that of an early split, so `-k 4` lets a box have one key, and `-k 4 --min-keys 2` and `-k 2` are refused.
 - With several files, the exit code is the first of 2, 1, 3 and 0 that applies to any.

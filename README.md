@@ -22,7 +22,7 @@ Part of that report:
 
 `^` marks a mistake in the algorithm, and `?` a drawing problem. Name several files to grade a class, with `--brief` for one line each, or none to read standard input. The exit code is 0 if all is correct, 1 for a mistake, 3 for drawing problems alone, and 2 for a wrong option or a file that can't be read.
 
-A file is refused if it's larger than 1,000,000 bytes, or has a zero byte in it, as photos, word-processor files and UTF-16 text do. So is standard input. Like a file that can't be read, it gets one line on standard error and no report, the other files are still graded, and the exit code is 2.
+A file is refused if it's larger than 1,000,000 bytes, or has a zero byte in it, as photos, word-processor files and UTF-16 text do. That goes for standard input too. Like a file that can't be read, a refused one gets one line on standard error and no report, the other files are still graded, and the exit code is 2.
 
 ## The course's settings
 
@@ -77,7 +77,8 @@ Proved, for any trees and settings:
 Only tested:
 - **Reading the drawings, including which lines count as unclear.** Generated drawings in a student's style, with frames, any separators, uneven spacing and long, bent lines, have to be read as the tree that they show. Smudged ones, and every small scribble in a few places, have to be read or refused just as a separate, slow model says. Straight lines that cross have to be refused, unless they look just like two that run side by side.
 - That the definition of an allowed insertion is the one that courses mean. The grader is compared with a second model that lists every allowed tree, on generated runs with capacities of 2 to 6 and any settings.
-- Dividing a file at its headings, parsing the command line, the exit code for a wrong option, and the line that a refused file gets.
+- Dividing a file at its headings, so that a remark beside a row never makes a right step a mistake.
+- Parsing the command line, the exit code for a wrong option, and the line that a refused file gets.
 - That an offered tree keeps the allowed splits of a faulty drawing, and that it's printed so as to pass when it's copied in.
 - Which mistakes are listed for a step, and the report's words, marks and summary, including its sentence about each split.
 - That no file crashes the program, and its speed on very large ones.
