@@ -1,7 +1,7 @@
 # Notes
 
 ## Open questions about the spec
-None.
+- Should the gradebook guard against a file's name that begins with `=`, `+`, `-` or `@`? A spreadsheet may run it as a formula. For now it's written just as in the summary, as the ticket asks.
 
 ## Rules that must always hold
 1. A correct step is never marked wrong, whichever of the course's splits I chose.
@@ -11,7 +11,9 @@ None.
 5. The tree that I'm offered for my first faulty step is right: if I copy it in, the step passes, unless its key was already there.
 6. A readable step that lacks a key of the last readable drawing before it, or a key stated since, is always a mistake.
 7. If all my steps are right, making some of my drawings unreadable never earns me a mistake.
-8. A refused file never keeps the others from being graded.
+8. A student's file that's refused never keeps the others from being graded.
+9. With an assignment, my file exits with 0 exactly when it's readable, starts from the assigned tree and inserts just the assigned keys, in order, each correctly, whichever allowed splits I chose.
+10. Every assigned key is counted exactly once, so the counts other than extra add up to the number assigned.
 
 ## Other rules
 - A course has four settings: the most and the fewest keys in a box, when a box splits, and which key moves up. They come from the command line, so a student's file can't change them.
@@ -19,7 +21,7 @@ None.
 - A step that inserts a key that the drawing just before it already has is a mistake, and the tree that's offered is the unchanged one.
 - Each step is judged from the student's own previous drawing. So a step that puts back a lost or mistyped key is a mistake too, and one that goes on without it is correct.
 - A wrong key or split that's carried on isn't counted again. A fault in the tree itself, such as an overfull box, is a mistake in every drawing that has it.
-- After a drawing that's unreadable or isn't a B-tree, a step's splits can't be checked. If nothing else is wrong, it's "partly checked", and never "correct".
+- After a drawing that's unreadable or isn't a B-tree, a step's splits can't be checked. If nothing else is wrong, it's "partly checked". The one exception is a first step after an unreadable start, which is "correct" if it would be from the assigned tree.
 - After an unreadable or missing drawing, or under a heading with no key, each missing key but the step's own gets one note that it "should be in the tree by now". These come last, in rising order.
 - A step with an unclear drawing counts as faulty, so it can get the correct next tree. The first mistake in the algorithm then gets one too.
 - A correct next tree needs a readable B-tree before it and a stated key. If the first faulty step lacks those, the next faulty step that has them gets it.
@@ -40,4 +42,9 @@ None.
 - Files are read as UTF-8, with LF or CR LF line endings. A byte that isn't UTF-8 is only a drawing problem, unless it's zero. A file that's too large is refused for that, whatever is in it.
 - A drawing of more than 64 levels, which can't be a B-tree, is a drawing problem.
 - An early split needs boxes of at least 3 keys. With `--split either`, the minimum is that of an early split, so `-k 4` lets a box have one key, and `-k 4 --min-keys 2` and `-k 2` are refused.
-- With several files, the exit code is the first of 2, 1, 3 and 0 that applies to any.
+- With several files, the exit code is the first of 2, 1, 3, 4 and 0 that applies to any. A file with no steps gets 3 with an assignment too, and an extra step's drawing counts like any other.
+- An assignment with several faults is refused for the first in the file. The line that's given is the heading's, that of a drawing's first problem, or the first of a start that isn't a B-tree. `--assignment -` is a wrong option.
+- A `start` heading with nothing under it leaves the starting tree out, so the assigned one stands in for it, as the last readable drawing too. `[]` is a drawing of the empty tree.
+- The assigned tree doesn't stand in for an unreadable start. It can make the first step correct, but its keys aren't due, and no tree is offered from it.
+- Steps are matched to assigned keys by their headings alone, which changes no step's verdict, notes, number or offered tree.
+- The gradebook has its header even if every student's file is refused, and nothing is printed if the assignment is.
