@@ -231,7 +231,7 @@ fn Reading.tree(self) -> Node? {
   if self is :clear(drawn) { drawn.tree } else { none }
 }
 
-fn read_section(section: Section) -> Reading {
+pub fn read_section(section: Section) -> Reading {
   claim (result is :unclear(_)) == drawing.read failed _
   claim if result is :clear(drawn) { last drawing.read returned found and found == drawn }
   claim (result is :blank) == (section.rows.is_empty() and section.heading is :insert(_))
