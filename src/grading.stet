@@ -57,15 +57,35 @@ spec fn verdict_due(
   }
 }
 
-spec fn has_verdict_due(results: [Graded], at: Int, course: Course) -> Bool {
+spec fn has_verdict_due(results: [Graded], at: Int, course: Course, assigned: Drawing?) -> Bool {
   graded = results[at]
-  graded.verdict == verdict_due(
-    graded.section.heading,
-    tree_before(results, at),
-    tree_in(graded.reading),
-    lacks_a_due_key(results, at),
-    course,
-  ) and (graded.verdict is :mistake) == not graded.mistakes.is_empty()
+  heading = graded.section.heading
+  drawn = tree_in(graded.reading)
+  due: Verdict = if at == 0 and is_other_tree(drawn, assigned) {
+    :mistake
+  } else if verdict_due(heading, basis(results, at, assigned), drawn, false, course) is :correct
+      and is_after_unreadable_start(results, at) {
+    :correct
+  } else {
+    verdict_due(heading, tree_before(results, at), drawn, lacks_a_due_key(results, at), course)
+  }
+
+  graded.verdict == due and (graded.verdict is :mistake) == not graded.mistakes.is_empty()
+}
+
+spec fn is_other_tree(drawn: Node?, assigned: Drawing?) -> Bool {
+  drawn is some(root) and assigned is some(start) and root != start.tree
+}
+
+spec fn is_after_unreadable_start(results: [Graded], at: Int) -> Bool {
+  at == 1 and results[0].reading is not :clear(_)
+}
+
+// The tree that a correct step follows from.
+spec fn basis(results: [Graded], at: Int, assigned: Drawing?) -> Node? {
+  if is_after_unreadable_start(results, at) and assigned is some(start) { return start.tree }
+
+  tree_before(results, at)
 }
 
 // What has to be true of a drawing that's called correct.
@@ -79,9 +99,9 @@ spec fn may_pass(heading: Heading, reading: Reading, before: Node?, course: Cour
   }
 }
 
-spec fn passes_rightly(results: [Graded], at: Int, course: Course) -> Bool {
+spec fn passes_rightly(results: [Graded], at: Int, course: Course, assigned: Drawing?) -> Bool {
   if results[at].verdict is :correct {
-    may_pass(results[at].section.heading, results[at].reading, tree_before(results, at), course)
+    may_pass(results[at].section.heading, results[at].reading, basis(results, at, assigned), course)
   } else {
     true
   }
@@ -146,14 +166,20 @@ spec fn tree_in(reading: Reading) -> Node? {
   if reading is :clear(drawn) { drawn.tree } else { none }
 }
 
-// The first result is for the starting tree.
-pub fn grade(text: Str, course: Course) -> List<Graded> {
+// The first result is for the starting tree, which has to be `assigned`, if there is one.
+pub fn grade(text: Str, course: Course, assigned: Drawing? = none) -> List<Graded> {
   // Each section of the file is graded, in order, by what its own drawing shows.
   claim result.map(graded => graded.section) == sheet.sections(text)
-  claim every graded in result { graded.reading == read_section(graded.section) }
+  claim every at, graded in result {
+    if at == 0 and graded.section.rows.is_empty() and assigned is some(start) {
+      graded.reading == :clear(start)
+    } else {
+      graded.reading == read_section(graded.section)
+    }
+  }
 
-  claim every at in 0..result.size { has_verdict_due(result, at, course) }
-  claim every at in 0..result.size { passes_rightly(result, at, course) }
+  claim every at in 0..result.size { has_verdict_due(result, at, course, assigned) }
+  claim every at in 0..result.size { passes_rightly(result, at, course, assigned) }
   claim every at in 0..result.size { is_corrected_rightly(result, at, course) }
   claim every at in 0..result.size {
     (result[at].correction is not none) == is_owed_correction(result, at, course)
@@ -192,7 +218,17 @@ pub fn grade(text: Str, course: Course) -> List<Graded> {
     invariant (corrected.has(:mistake) or corrected.has(:drawing_problem))
       == any at in 0..results.size { is_correctable(results, at, course) }
 
-    var graded = grade_section(section, before, due, course)
+    var graded = if assigned is some(start) and results.is_empty() {
+      grade_start(section, start, course)
+    } else {
+      grade_section(section, read_section(section), before, due, course)
+    }
+
+    // After an unreadable start, the assigned tree can only count in the student's favor.
+    if assigned is some(start) and results.size == 1 and before is none {
+      from_start = grade_section(section, graded.reading, start.tree, [], course)
+      if from_start.verdict is :correct { graded = from_start }
+    }
 
     // A drawing problem doesn't use up the correction that the first mistake is owed.
     is_owed = graded.verdict is :mistake | :drawing_problem
@@ -243,9 +279,27 @@ pub fn read_section(section: Section) -> Reading {
   })
 }
 
+// A start that's left out counts as the assigned one.
+fn grade_start(section: Section, assigned: Drawing, course: Course) -> Graded {
+  reading: Reading = if section.rows.is_empty() { :clear(assigned) } else { read_section(section) }
+  var graded = grade_section(section, reading, none, [], course)
+  if reading is :clear(drawn) and drawn.tree != assigned.tree {
+    graded.mistakes.push(:wrong_start)
+    graded.verdict = :mistake
+  }
+
+  graded
+}
+
 // `before` is none if the previous drawing couldn't be read. `due` has the keys of the last one
 // that could, and those that were stated since.
-fn grade_section(section: Section, before: Node?, due: [Int], course: Course) -> Graded {
+fn grade_section(
+  section: Section,
+  take reading: Reading,
+  before: Node?,
+  due: [Int],
+  course: Course,
+) -> Graded {
   proved require if before is some(previous) {
     every key in due { holds(previous, key) }
   }
@@ -253,7 +307,7 @@ fn grade_section(section: Section, before: Node?, due: [Int], course: Course) ->
   spec lacks_due_key = result.reading is :clear(drawn)
     and any key in due { not holds(drawn.tree, key) }
   claim result.section == section and result.correction is none
-  claim result.reading == read_section(section)
+  claim result.reading == old reading
   claim result.verdict
     == verdict_due(section.heading, before, tree_in(result.reading), lacks_due_key, course)
   claim (result.verdict is :mistake) == not result.mistakes.is_empty()
@@ -263,7 +317,6 @@ fn grade_section(section: Section, before: Node?, due: [Int], course: Course) ->
     result.verdict is :drawing_problem and result.mistakes.is_empty()
   }
 
-  reading = read_section(section)
   after = reading.tree()
     else return Graded { section, reading, mistakes: [], verdict: :drawing_problem }
 
@@ -302,17 +355,35 @@ spec fn is_smudged_copy(smudged: [Graded], right: [Graded]) -> Bool {
   }
 }
 
-pub proof fn smudges_earn_no_mistake(smudged: Str, right: Str, course: Course, at: Int) {
-  require is_smudged_copy(grade(smudged, course), grade(right, course))
-  require 0 <= at < grade(smudged, course).size
-  claim grade(smudged, course)[at].verdict is not :mistake
+pub proof fn smudges_earn_no_mistake(
+  smudged: Str,
+  right: Str,
+  course: Course,
+  assigned: Drawing?,
+  at: Int,
+) {
+  require is_smudged_copy(grade(smudged, course, assigned), grade(right, course, assigned))
+  require 0 <= at < grade(smudged, course, assigned).size
+  claim grade(smudged, course, assigned)[at].verdict is not :mistake
 
-  due_keys_are_kept(grade(smudged, course), grade(right, course), course, at)
+  due_keys_are_kept(
+    grade(smudged, course, assigned),
+    grade(right, course, assigned),
+    course,
+    assigned,
+    at,
+  )
 }
 
-proof fn due_keys_are_kept(smudged: [Graded], right: [Graded], course: Course, at: Int) {
+proof fn due_keys_are_kept(
+  smudged: [Graded],
+  right: [Graded],
+  course: Course,
+  assigned: Drawing?,
+  at: Int,
+) {
   require is_smudged_copy(smudged, right), 0 <= at < right.size
-  require every each in 0..right.size { passes_rightly(right, each, course) }
+  require every each in 0..right.size { passes_rightly(right, each, course, assigned) }
   require every each in 1..right.size { right[each].section.heading is not :start }
   claim every key: Int {
     if is_due(smudged[..at], key) {
@@ -320,5 +391,5 @@ proof fn due_keys_are_kept(smudged: [Graded], right: [Graded], course: Course, a
     }
   }
 
-  if at > 0 { due_keys_are_kept(smudged, right, course, at - 1) }
+  if at > 0 { due_keys_are_kept(smudged, right, course, assigned, at - 1) }
 }

@@ -6,8 +6,8 @@ import ./reader_model { tree_shown }
 import ./sketch { random_tree, sketch }
 
 // Each result's verdict, with a star if it comes with a correct tree.
-fn verdicts(text: Str) -> Text {
-  grade(text, course_of(2))
+fn verdicts(text: Str, assigned: Drawing? = none) -> Text {
+  grade(text, course_of(2), assigned)
     .map(graded => "{graded.verdict.name}{if graded.correction is none { "" } else { "*" }}")
     .join(" ")
 }
@@ -223,4 +223,37 @@ test "making some drawings of a right run unreadable never earns a mistake" (
   }
 
   expect grade(text, plan.course()).all(graded => graded.verdict is not :mistake)
+}
+
+test "a start that's left out counts as the assigned tree" {
+  assigned = drawing.read(["[1]"])
+  left_out = each("", "start\n", "# Ann\n\n")
+  expect verdicts(left_out + "insert 2\n[1 2]", assigned) == "correct correct"
+  expect verdicts(left_out + "insert 2\n[2]", assigned) == "correct mistake*"
+  expect verdicts(left_out + "insert 2\ninsert 3\n[2 3]", assigned)
+    == "correct drawing_problem* mistake"
+}
+
+test "another start is a mistake, and the steps are judged from it" {
+  assigned = drawing.read(["[1]"])
+  expect verdicts("[ 1, _ ]\ninsert 2\n[1 2]", assigned) == "correct correct"
+  expect verdicts("[5]\ninsert 2\n[2 5]", assigned) == "mistake correct"
+  expect verdicts("[5]\ninsert 2\n[1 2]", assigned) == "mistake mistake*"
+  expect verdicts("[]\ninsert 2\n[2]", assigned) == "mistake correct"
+  expect verdicts("[]\ninsert 2\n[2]", drawing.read([])) == "correct correct"
+  expect verdicts("  [2]\n /   \\\n[1] [3]", drawing.read(["[1 2 3]"])) == "mistake"
+}
+
+test "after an unreadable start, the assigned tree can only make the first step correct" {
+  assigned = drawing.read(["[1]"])
+  expect verdicts("Ann\ninsert 2\n[1 2]", assigned) == "drawing_problem correct"
+  for steps in [
+    "insert 2\n[2]",
+    "insert 2\n[2 1]",
+    "insert 1\n[1]",
+    "insert\n[1 2]",
+    "insert 3\ninsert 2\n[1 2]",
+  ] {
+    expect grade("Ann\n{steps}", course_of(2), assigned) == grade("Ann\n{steps}", course_of(2))
+  }
 }

@@ -80,9 +80,9 @@ spec fn is_file_refused() -> Bool {
 
 // What the exit code has to be, going by all the files that have been graded.
 spec fn fits_the_verdicts(exit_code: u8) -> Bool {
-  if any grading.grade(_, _) returned results { has_mistake(results) } {
+  if any grading.grade(_, _, _) returned results { has_mistake(results) } {
     exit_code == 1
-  } else if every grading.grade(_, _) returned results { passes(results) } {
+  } else if every grading.grade(_, _, _) returned results { passes(results) } {
     exit_code == 0
   } else {
     exit_code == 3
@@ -138,7 +138,7 @@ fn grade_file(path: Path?, name: Str, course: Course, options: Options) -> Outco
   claim if is_file_refused() { io.with_stdout never called }
 
   // What's graded is the whole of a file that could be homework.
-  claim before grading.grade(text, _) {
+  claim before grading.grade(text, _, _) {
     any io.Reader.read_all(_, _) returned bytes {
       bytes.size <= 1_000_000 and not bytes.has(0) and text == bytes.utf8_lossy()
     }
@@ -185,7 +185,7 @@ fn main() -> u8 {
     any cli.read<Options>(_, _, _, _, _) returned given { identical(options, given) }
   }
 
-  claim before grading.grade(_, course) {
+  claim before grading.grade(_, course, _) {
     any course_from(_) returned settings { course == settings }
   }
 

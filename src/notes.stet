@@ -58,6 +58,7 @@ fn mistake_note(mistake: Mistake, drawn: Drawing, places: Map<Int, Span>, course
       drawn.tree.boxes_not_in(closest.tree).map(route => drawn.box_at(route).span),
       "the keys are right, but the course's rules don't give this tree. {explain(closest, course).join(" ")}",
     )
+    :wrong_start => note([], "this isn't the assigned starting tree")
   }
 }
 

@@ -92,3 +92,9 @@ test "each key that's overdue gets one note, in rising order, after the others" 
     if not expected.is_empty() { expect results[at].verdict is :mistake }
   }
 }
+
+test "a start that isn't the assigned one gets that note last" {
+  results = grading.grade("[2 1]", course_of(3), drawing.read(["[1 2]"]))
+  expect about(results[0], course_of(3)).map(each => each.text)
+    == ["1 comes after 2, so it has to be greater", "this isn't the assigned starting tree"]
+}

@@ -14,6 +14,7 @@ pub type Mistake =
   | overdue(key: Int)  // An earlier drawing or heading has this key.
   | extra(key: Int)
   | wrong_splits(closest: Insertion)  // The tree is sound, but the insertion doesn't lead to it.
+  | wrong_start                       // The starting tree isn't the assigned one.
 
 pub fn tree_mistakes(drawn: Node, course: Course) -> List<Mistake> {
   claim result.is_empty() == is_btree(drawn, course)
