@@ -5,6 +5,7 @@ import ./grading { Graded, Verdict }
 import ./layout
 import ./notes { Note }
 import ./sheet { SourceRow }
+import ./tally { Tally }
 
 table verdict_text(verdict: Verdict) -> Str {
   :correct         => "correct"
@@ -93,22 +94,32 @@ fn note_line(note: Note, rows: [SourceRow]) -> Text {
   "  {note.kind.label}{place}: {note.text}{if note.text.ends_with(".") { "" } else { "." }}\n"
 }
 
-pub fn summary(results: [Graded]) -> Text {
-  steps = results[1..]
-  var parts = List<Text>()
-  if steps.is_empty() {
-    parts.push("no steps, since no heading says \"insert KEY\"")
-  } else {
-    correct = steps.count(graded => graded.verdict is :correct)
-    parts.push("{correct.with_commas()} of {steps.size.with_noun("step", "steps")} correct")
+// A line for each assigned key that wasn't matched, and then for each extra step.
+pub fn unmatched(results: [Graded], tally: Tally) -> Text {
+  var out = ""
+  for at, key in tally.keys {
+    match tally.matching.standings[at] {
+      :matched(_) => {}
+      :out_of_order(step) =>
+        out.add("Out of order: insert {key}, at {step_place(results, step)}.\n")
+      :missing => out.add("Missing: insert {key}.\n")
+    }
   }
 
-  for verdict in [Verdict.mistake, :drawing_problem, :partly_checked] {
-    count = steps.count(graded => graded.verdict == verdict)
-    lead = if verdict is :partly_checked { "" } else { "with a " }
-    if count > 0 {
-      parts.push("{count.with_commas()} {lead}{verdict_text(verdict)}")
-    }
+  for step in tally.matching.extra { out.add("Extra: {step_place(results, step)}.\n") }
+  out
+}
+
+fn step_place(results: [Graded], step: Int) -> Text {
+  "step {step + 1} (line {results[step + 1].section.line})"
+}
+
+// There's a tally if there's an assignment.
+pub fn summary(results: [Graded], tally: Tally? = none) -> Text {
+  var parts = if tally is some(counted) {
+    assigned_counts(counted)
+  } else {
+    step_counts(results[1..])
   }
 
   if results[0].verdict is not :correct {
@@ -116,4 +127,36 @@ pub fn summary(results: [Graded]) -> Text {
   }
 
   parts.join(", ")
+}
+
+fn step_counts(steps: [Graded]) -> List<Text> {
+  if steps.is_empty() { return ["no steps, since no heading says \"insert KEY\""] }
+
+  verdict_counts(steps.map(graded => graded.verdict), steps.size.with_noun("step", "steps"))
+}
+
+fn assigned_counts(tally: Tally) -> List<Text> {
+  var parts =
+    verdict_counts(tally.verdicts, tally.keys.size.with_noun("assigned step", "assigned steps"))
+  if tally.out_of_order > 0 {
+    parts.push("{tally.out_of_order.with_commas()} out of order")
+  }
+
+  if tally.missing > 0 { parts.push("{tally.missing.with_commas()} missing") }
+  if tally.extra() > 0 { parts.push("{tally.extra().with_commas()} extra") }
+  parts
+}
+
+fn verdict_counts(verdicts: [Verdict], out_of: Str) -> List<Text> {
+  correct = verdicts.count(each => each is :correct)
+  var parts: List<Text> = ["{correct.with_commas()} of {out_of} correct"]
+  for verdict in [Verdict.mistake, :drawing_problem, :partly_checked] {
+    count = verdicts.count(each => each == verdict)
+    lead = if verdict is :partly_checked { "" } else { "with a " }
+    if count > 0 {
+      parts.push("{count.with_commas()} {lead}{verdict_text(verdict)}")
+    }
+  }
+
+  parts
 }

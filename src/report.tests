@@ -1,4 +1,5 @@
 import random
+import ./assignment
 import ./grading
 import ./helpers { course_of }
 import ./model { CoursePlan, allowed_trees, shuffled_keys }
@@ -103,4 +104,37 @@ test "the tree that's printed for a faulty step passes when it's copied in" (
     copied = offer.lines().filter(line => line.starts_with("    ")).join("\n")
     expect summary(grading.grade(start + copied, course)) == "1 of 1 step correct"
   }
+}
+
+// The lines that end the report on `text`.
+fn compared(text: Str, set: Str) -> List<Text> {
+  assigned = assignment.read(set, course_of(9))
+  results = grading.grade(text, course_of(9), assigned.start)
+  counted = tally.of(results, assigned)
+  (unmatched(results, counted) + summary(results, counted)).lines().map(line => copy line)
+}
+
+test "unmatched keys are listed, and only matched steps count under their verdicts" {
+  set = "[0]\ninsert 1\ninsert 2\ninsert 3\ninsert 4\ninsert 5\ninsert 6"
+  text = "[]\ninsert 6\n[]\ninsert 1\n[1]\ninsert\n[1]\ninsert 2\n[2]\ninsert 3\ninsert 5\n[2 3 5]"
+  expect compared(text, set) == [
+    "Missing: insert 4.",
+    "Out of order: insert 6, at step 1 (line 2).",
+    "Extra: step 3 (line 6).",
+    "1 of 6 assigned steps correct, 1 with a mistake, 1 with a drawing problem, 1 partly checked, "
+      + "1 out of order, 1 missing, 1 extra, a mistake in the starting tree",
+  ]
+}
+
+test "a file with no steps is missing every key" {
+  expect compared("", "insert -1")
+    == ["Missing: insert -1.", "0 of 1 assigned step correct, 1 missing"]
+}
+
+test "large counts in the summary have commas" {
+  set = List.filled_by(1000, key => "insert {key}\n").join("")
+  expect compared("insert\n".repeat(1200), set)[2199..] == [
+    "Extra: step 1200 (line 1200).",
+    "0 of 1,000 assigned steps correct, 1,000 missing, 1,200 extra",
+  ]
 }

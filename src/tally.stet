@@ -1,0 +1,36 @@
+// Counts what became of each assigned key in one student's file.
+import ./assignment { Assignment }
+import ./grading { Graded, Verdict }
+import ./matching { Matching }
+
+pub data Tally {
+  keys: List<Int>,  // the assigned keys
+  matching: Matching,
+  verdicts: List<Verdict>,  // the matched steps' verdicts
+  out_of_order: Int,
+  missing: Int,
+}
+
+pub fn of(results: [Graded], assigned: Assignment) -> Tally {
+  steps = results[1..]
+  matched = matching.match_steps(assigned.keys, steps.map(graded => stated_key(graded)))
+  var verdicts = List<Verdict>(), out_of_order = 0, missing = 0
+  for standing in matched.standings {
+    match standing {
+      :matched(step) => verdicts.push(steps[step].verdict)
+      :out_of_order(_) => out_of_order += 1
+      :missing => missing += 1
+    }
+  }
+
+  Tally { keys: assigned.keys, matching: matched, verdicts, out_of_order, missing }
+}
+
+fn stated_key(graded: Graded) -> Int? {
+  if graded.section.heading is :insert(key) { key } else { none }
+}
+
+// The number of assigned keys whose matched step has this verdict.
+pub fn Tally.count(self, verdict: Verdict) -> Int { @verdicts.count(each => each == verdict) }
+
+pub fn Tally.extra(self) -> Int { @matching.extra.size }
