@@ -2,9 +2,12 @@
 import cli
 import io
 import printf
+import system
+import ./assignment { Assignment }
 import ./course { Course, Promotion, Timing, smaller_half }
 import ./grading { Graded }
 import ./report
+import ./tally { Tally, states_just }
 
 const max_file_bytes = 1_000_000
 
@@ -12,7 +15,8 @@ type MaxKeys = Int where it >= 2, "has to be at least 2"
 type MinKeys = Int where it >= 1, "has to be at least 1"
 
 // Grades text drawings of B-tree insertions, where a drawing follows each "insert KEY" line.
-// Exit codes: 0 all correct, 1 a mistake, 3 only drawing problems, 2 a wrong option or file.
+// Exit codes: 0 all correct, 1 a mistake, 3 only drawing problems, 4 correct but not the assigned
+// steps, 2 a wrong option or file.
 data Options {
   files: List<cli.FileOrDash>,  // students' files, or else standard input
   max_keys: MaxKeys,  // the most keys in a box
@@ -20,7 +24,8 @@ data Options {
   // split a box once it overflows, or early, if it's full on the way down
   split: Timing = :overflow,
   promote: Promotion = :middle,  // which key of a splitting box may move up
-  brief: Bool,                   // print only one line for each file
+  brief: Bool,  // print only one line for each file
+  assignment: cli.File?,  // the starting tree and the keys that were set, written like homework
 }
 
 Options is cli.Cli {
@@ -28,12 +33,14 @@ Options is cli.Cli {
   max_keys as "-k --max-keys N",
   min_keys as "--min-keys N",
   split as "--split",
-  promote as "--promote"
+  promote as "--promote",
+  assignment as "--assignment FILE"
 }
 
 // These are in rising order of importance, and a run exits with the code of its highest.
 table Outcome     | exit_code: u8 {
   all_correct     | 0
+  other_steps     | 4
   drawing_problem | 3
   mistake         | 1
   error           | 2
@@ -79,41 +86,57 @@ spec fn is_file_refused() -> Bool {
 }
 
 // What the exit code has to be, going by all the files that have been graded.
-spec fn fits_the_verdicts(exit_code: u8) -> Bool {
+spec fn fits_the_verdicts(exit_code: u8, assigned: Assignment?) -> Bool {
   if any grading.grade(_, _, _) returned results { has_mistake(results) } {
     exit_code == 1
   } else if every grading.grade(_, _, _) returned results { passes(results) } {
-    exit_code == 0
+    is_as_set = every grading.grade(_, _, _) returned results {
+      if assigned is some(set) { states_just(results, set.keys) }
+    }
+
+    exit_code == if is_as_set { 0 } else { 4 }
   } else {
     exit_code == 3
   }
 }
 
 // A file with no steps doesn't pass, since it's likely to be blank or in some other format.
-fn outcome_of(results: [Graded]) -> Outcome {
-  claim result.exit_code == if has_mistake(results) { 1 } else if passes(results) { 0 } else { 3 }
+fn outcome_of(results: [Graded], counted: Tally?) -> Outcome {
+  spec is_as_set = if counted is some(found) { found.is_all_matched() } else { true }
+  claim result.exit_code
+    == if has_mistake(results) {
+      1
+    } else if not passes(results) {
+      3
+    } else if is_as_set {
+      0
+    } else {
+      4
+    }
 
   if results.any(graded => graded.verdict is :mistake) { return :mistake }
 
   is_all_correct = results.size > 1 and results.all(graded => graded.verdict is :correct)
-  if is_all_correct { :all_correct } else { :drawing_problem }
+  if not is_all_correct { return :drawing_problem }
+
+  if counted is some(found) and not found.is_all_matched() { :other_steps } else { :all_correct }
 }
 
-// If the file is refused, this says why on standard error.
-fn read_homework(path: Path?) -> Text? {
+// If the file is refused, this says why on standard error, in a line that begins with `lead`.
+fn read_text(path: Path?, lead: LogLine) -> Text? {
   claim before io.Reader.read_all(_, limit) { limit == 1_000_000 }
 
   reader = io.reader_or_stdin(path) catch e {
-    Log.line("treegrade: {e}")
+    Log.line("{lead} {e}")
     return none
   }
 
   name = quoted_line(reader.name)
   bytes = reader.read_all(max_file_bytes) catch e {
     if e.reason is :too_large {
-      Log.line("treegrade: {name} is larger than 1,000,000 bytes")
+      Log.line("{lead} {name} is larger than 1,000,000 bytes")
     } else {
-      Log.line("treegrade: {e}")
+      Log.line("{lead} {e}")
     }
 
     return none
@@ -121,17 +144,35 @@ fn read_homework(path: Path?) -> Text? {
 
   // Any other byte that isn't UTF-8 is only a drawing problem, and does no harm in a comment.
   if bytes.has(0) {
-    Log.line("treegrade: {name} isn't UTF-8 text")
+    Log.line("{lead} {name} isn't UTF-8 text")
     return none
   }
 
   bytes.utf8_lossy()
 }
 
-fn grade_file(path: Path?, name: Str, course: Course, options: Options) -> Outcome {
+// If the assignment is refused, this says why on standard error.
+fn read_assignment(file: cli.File, course: Course) -> Assignment? {
+  claim (result is none) == (is_file_refused() or assignment.read failed _)
+
+  lead: LogLine = "treegrade: assignment"
+  text = try read_text(file.path(), lead)
+  assignment.read(text, course) catch e {
+    Log.line("{lead} {quoted_line(file.text())}: {system.unquoted_line(e.reason())}")
+    return none
+  }
+}
+
+fn grade_file(
+  path: Path?,
+  name: Str,
+  course: Course,
+  assigned: Assignment?,
+  options: Options,
+) -> Outcome {
   claim if succeeds { (result is :error) == is_file_refused() }
   claim if succeeds and result is not :error {
-    grading.grade.calls.size == 1 and fits_the_verdicts(result.exit_code)
+    grading.grade.calls.size == 1 and fits_the_verdicts(result.exit_code, assigned)
   }
 
   claim fails == io.with_stdout failed _
@@ -144,36 +185,41 @@ fn grade_file(path: Path?, name: Str, course: Course, options: Options) -> Outco
     }
   }
 
-  text = read_homework(path) else return :error
-  results = grading.grade(text, course)
+  claim before grading.grade(_, _, start) { start == assigned?.start }
+
+  text = read_text(path, "treegrade:") else return :error
+  results = grading.grade(text, course, assigned?.start)
+  counted = assigned.map(set => tally.of(results, set))
   title = printf.replace_control_chars(name)
   io.with_stdout(print => {
     if not options.brief {
       if options.files.size > 1 { print("== {title} ==\n") }
       print(report.annotated(results, course))
+      if counted is some(found) { print(report.unmatched(results, found)) }
     }
 
-    print("{title}: {report.summary(results)}\n")
+    print("{title}: {report.summary(results, counted)}\n")
   })
 
-  outcome_of(results)
+  outcome_of(results, counted)
 }
 
-fn grade_files(options: Options, course: Course) -> Outcome {
+fn grade_files(options: Options, course: Course, assigned: Assignment?) -> Outcome {
   claim if succeeds { (result is :error) == is_file_refused() }
   claim if succeeds and result is not :error {
-    grading.grade.calls.size == max(options.files.size, 1) and fits_the_verdicts(result.exit_code)
+    grading.grade.calls.size == max(options.files.size, 1)
+      and fits_the_verdicts(result.exit_code, assigned)
   }
 
   // A refused file doesn't keep the others from being graded. Only a report that's lost does.
   claim fails == io.with_stdout failed _
   claim if succeeds { grade_file.calls.size == max(options.files.size, 1) }
 
-  if options.files.is_empty() { return grade_file(none, "-", course, options) }
+  if options.files.is_empty() { return grade_file(none, "-", course, assigned, options) }
 
   var highest = Outcome.all_correct
   for file in options.files {
-    outcome = grade_file(file.path(), file.text(), course, options)
+    outcome = grade_file(file.path(), file.text(), course, assigned, options)
     if Int(outcome) > Int(highest) { highest = outcome }
   }
 
@@ -189,15 +235,33 @@ fn main() -> u8 {
     any course_from(_) returned settings { course == settings }
   }
 
+  claim before grade_files(options, course, assigned) {
+    if assigned is some(set) {
+      any assignment.read(_, settings) returned found { found == set and settings == course }
+    } else {
+      options.assignment is none
+    }
+  }
+
   claim cli.read<Options> failed _ or course_from called
-  claim after course_from(_) returned _ { grade_files called }
+  claim after course_from(_) returned _ { grade_files called or read_assignment returned none }
+  claim if read_assignment returned none { result == 2 and io.with_stdout never called }
   claim if grade_files called {
-    if is_file_refused() or grade_files failed _ { result == 2 } else { fits_the_verdicts(result) }
+    if is_file_refused() or grade_files failed _ {
+      result == 2
+    } else {
+      every grade_files(_, _, assigned) returned _ { fits_the_verdicts(result, assigned) }
+    }
   }
 
   options = cli.read<Options>("treegrade") catch e { return cli.report(e) }
   course = course_from(options) catch e { return cli.report(e) }
-  outcome = grade_files(options, course) catch e {
+  var assigned: Assignment? = none
+  if options.assignment is some(file) {
+    assigned = read_assignment(file, course) else return Outcome.error.exit_code
+  }
+
+  outcome = grade_files(options, course, assigned) catch e {
     return io.report(Outcome.error.exit_code, "treegrade: the report is incomplete: {e}")
   }
 

@@ -1,5 +1,9 @@
 // These tests run the real main on a simulated machine.
+import random
 import server/scenarios { CommandResult, run_command, start_command, write_file }
+import ./layout
+import ./model { CoursePlan, allowed_trees, shuffled_keys }
+import ./tree
 
 // Right if the lower of two middle keys may move up.
 const lower_split = "[1 2 3]\ninsert 4\n  [2]\n /   \\\n[1] [3 4]\n"
@@ -307,6 +311,195 @@ test "files that are refused leave the others' reports as they were" (
       exit_code: 2,
       stdout,
       stderr: stderr + "treegrade: \"standard input\" isn't UTF-8 text\n",
+    }
+  })
+}
+
+const three_keys = "[10 20]\ninsert 30\ninsert 40\ninsert 50\n"
+
+// The right steps for that assignment, with -k 2.
+const step_30 = "insert 30\n   [20]\n   /  \\\n[10]  [30]\n"
+const step_40 = "insert 40\n   [20]\n   /  \\\n[10]  [30 40]\n"
+const step_50 = "insert 50\n   __[20 40]_\n  /     |    \\\n[10]  [30]  [50]\n"
+
+fn run_against(set: [u8], arguments: Str, input: Str = "") -> CommandResult {
+  write_file("set.txt", set)
+  run_command("--assignment set.txt {arguments}", input: input)
+}
+
+test "a file with no start is graded from the assigned tree" with scenarios {
+  report = """
+    Step 1, insert 30 (line 1): mistake
+      2 | [10 20 30]
+        | ^^^^^^^^^^
+      Mistake at line 2, column 1: this box has 3 keys, but can hold at most 2.
+
+      A correct next tree:
+           [20]
+          /    \\
+        [10]  [30]
+      [10 20 30] splits, and 20 moves up.
+
+    Step 2, insert 40 (line 3): partly checked
+      4 |    [20]
+      5 |    /  \\
+      6 | [10]  [30 40]
+      The previous drawing isn't a readable B-tree, so this step can't be checked in full.
+
+    Missing: insert 50.
+    -: 0 of 3 assigned steps correct, 1 with a mistake, 1 partly checked, 1 missing
+    """
+  with_tool(() => {
+    expect run_against(three_keys, "-k 2", "insert 30\n[10 20 30]\n" + step_40)
+      == CommandResult { exit_code: 1, stdout: "{report}\n" }
+  })
+}
+
+test "a skipped step makes the exit code 4" with scenarios {
+  with_tool(() => {
+    write_file("ann.txt", "+-------+\n| 10|20 |\n+-------+\n{step_30}{step_40}{step_50}")
+    write_file("bo.txt", "[10, 20]\n{step_30}insert 50\n   [20]\n   /  \\\n[10]  [30 50]\n")
+    write_file("cy.txt", "{step_30}{step_40}{step_50}")
+    expect run_against(three_keys, "-k 2 --brief ann.txt bo.txt cy.txt") == CommandResult {
+      exit_code: 4,
+      stdout: "ann.txt: 3 of 3 assigned steps correct\n"
+        + "bo.txt: 2 of 3 assigned steps correct, 1 missing\n"
+        + "cy.txt: 3 of 3 assigned steps correct\n",
+    }
+  })
+}
+
+test "any other fault outranks steps that weren't the assigned ones" with scenarios {
+  with_tool(() => {
+    for (files, code) in [("good", 4), ("good messy", 3), ("wrong good", 1), ("good missing", 2)] {
+      expect run_against("insert 7", "-k 2 {files}").exit_code == code
+    }
+
+    expect run_against("insert 7", "-k 2", each("", "[]")).exit_code == 3
+    expect run_against("insert 1", "-k 2", "insert 1\n[1]\ninsert 2\n[2]").exit_code == 1
+  })
+}
+
+test "swapped, skipped and changed steps are listed above the summary" with scenarios {
+  set = "insert 1\ninsert 2\ninsert 3\ninsert 4\ninsert 5\n"
+  input = "insert 5\n[5]\ninsert 1\n[1 5]\ninsert 3\n[1 3 5]\n"
+    + "insert 2\n[1 2 3 5]\ninsert 9\n[1 2 3 5 9]\n"
+  report = """
+    Step 1, insert 5 (line 1): correct
+      2 | [5]
+
+    Step 2, insert 1 (line 3): correct
+      4 | [1 5]
+
+    Step 3, insert 3 (line 5): correct
+      6 | [1 3 5]
+
+    Step 4, insert 2 (line 7): correct
+      8 | [1 2 3 5]
+
+    Step 5, insert 9 (line 9): correct
+      10 | [1 2 3 5 9]
+
+    Out of order: insert 2, at step 4 (line 7).
+    Missing: insert 4.
+    Out of order: insert 5, at step 1 (line 1).
+    Extra: step 5 (line 9).
+    -: 2 of 5 assigned steps correct, 2 out of order, 1 missing, 1 extra
+    """
+  with_tool(() => {
+    expect run_against(set, "-k 6", input) == CommandResult { exit_code: 4, stdout: "{report}\n" }
+  })
+}
+
+test "a start that isn't the assigned one is a mistake" with scenarios {
+  report = """
+    Start (line 1): mistake
+      1 | [10 25]
+      Mistake: this isn't the assigned starting tree.
+
+    Step 1, insert 30 (line 2): correct
+      3 | [10 25 30]
+
+    -: 1 of 1 assigned step correct, a mistake in the starting tree
+    """
+  with_tool(() => {
+    expect run_against("[10 20]\ninsert 30\n", "-k 3", "[10 25]\ninsert 30\n[10 25 30]\n")
+      == CommandResult { exit_code: 1, stdout: "{report}\n" }
+  })
+}
+
+test "a student needn't split as the worked solution does" with scenarios {
+  with_tool(() => {
+    expect run_against(
+      "[10 20 30]\n" + step_40,
+      "-k 3 --brief",
+      "insert 40\n      [30]\n      /  \\\n[10 20]  [40]\n",
+    ) == CommandResult { stdout: "-: 1 of 1 assigned step correct\n" }
+  })
+}
+
+fn refusal(reason: Str) -> CommandResult {
+  CommandResult { exit_code: 2, stderr: "treegrade: assignment \"set.txt\"{reason}\n" }
+}
+
+test "a refused assignment gets one line, and nothing is graded" with scenarios {
+  with_tool(() => {
+    expect run_command("-k 2 --assignment set.txt good") == refusal(": no such file or folder")
+    expect run_against("insert 1\u{0}", "-k 2 good missing") == refusal(" isn't UTF-8 text")
+    expect run_against("insert 1 #".pad_end(1_000_001, 'x'), "-k 2 good")
+      == refusal(" is larger than 1,000,000 bytes")
+    expect run_against("[10 20]\ninsert 30\ninsrt 40\ninsert 50\n", "-k 2", step_30)
+      == refusal(": line 3 has a drawing problem: this isn't part of a box or a line")
+  })
+}
+
+test "the assignment is never standard input" with scenarios {
+  with_tool(() => {
+    result = run_command("-k 2 good --assignment{each(" ", "=")}-", input: "insert 1")
+    expect result.exit_code == 2 and result.stdout == "" and result.stderr.contains("assignment")
+  })
+}
+
+type Departure = faithful | skip | swap | change | add | other_start
+
+test "a right run exits with 0 only if it's the assigned one, whatever its splits" (
+  plan: CoursePlan,
+  departure: Departure,
+  seed: u64,
+) with scenarios {
+  course = plan.course()
+  var rng = random.new(seed), root = tree.empty()
+  all_keys = shuffled_keys(16, seed)
+  given = rng.below(8)
+  for key in all_keys[..given] { root = allowed_trees(root, key, course)[0] }
+  var keys = copy all_keys[given..]
+  set = layout.draw(root).join("\n") + keys.map(key => "\ninsert {key}").join("")
+
+  at = rng.below(keys.size - 1)
+  match departure {
+    :faithful => {}
+    :skip => _ = keys.remove(at)
+    :swap => keys.swap(at, at + 1)
+    :change => keys[at] = 1000
+    :add => keys.insert(at, 1000)
+    :other_start => root = allowed_trees(root, 1000, course)[0]
+  }
+
+  is_start_drawn = departure is :other_start or rng.below(2) == 0
+  var text = if is_start_drawn { layout.draw(root).join("\n") } else { "" }
+  for key in keys {
+    allowed = allowed_trees(root, key, course)
+    root = allowed[rng.below(allowed.size)]
+    text.add("\ninsert {key}\n{layout.draw(root).join("\n")}")
+  }
+
+  settings = "-k {course.max_keys} --min-keys {course.min_keys} "
+    + "--split {course.timing.name} --promote {course.promotion.name}"
+  with_tool(() => {
+    expect run_against(set, settings, text).exit_code == match departure {
+      :faithful => 0
+      :skip | :swap | :change | :add => 4
+      :other_start => 1
     }
   })
 }

@@ -11,6 +11,12 @@ pub data Tally {
   missing: Int,
 }
 
+// The file's steps state these keys, in this order, and no others.
+pub spec fn states_just(results: [Graded], keys: [Int]) -> Bool {
+  results.size == keys.size + 1
+    and every at, key in keys { results[at + 1].section.heading == :insert(some(key)) }
+}
+
 pub fn of(results: [Graded], assigned: Assignment) -> Tally {
   steps = results[1..]
   matched = matching.match_steps(assigned.keys, steps.map(graded => stated_key(graded)))
@@ -34,3 +40,5 @@ fn stated_key(graded: Graded) -> Int? {
 pub fn Tally.count(self, verdict: Verdict) -> Int { @verdicts.count(each => each == verdict) }
 
 pub fn Tally.extra(self) -> Int { @matching.extra.size }
+
+pub fn Tally.is_all_matched(self) -> Bool { @out_of_order == 0 and @missing == 0 and @extra() == 0 }
