@@ -26,7 +26,8 @@ data Options {
   promote: Promotion = :middle,  // which key of a splitting box may move up
   brief: Bool,  // print only one line for each file
   assignment: cli.File?,  // the starting tree and the keys that were set, written like homework
-}
+  csv: Bool,  // print only a gradebook, with a row for each file
+} where not csv or assignment is not none, "--csv needs --assignment"
 
 Options is cli.Cli {
   files as "FILE",
@@ -192,6 +193,10 @@ fn grade_file(
   counted = assigned.map(set => tally.of(results, set))
   title = printf.replace_control_chars(name)
   io.with_stdout(print => {
+    if options.csv and counted is some(found) {
+      return print(report.gradebook_row(title, results, found))
+    }
+
     if not options.brief {
       if options.files.size > 1 { print("== {title} ==\n") }
       print(report.annotated(results, course))
@@ -215,6 +220,7 @@ fn grade_files(options: Options, course: Course, assigned: Assignment?) -> Outco
   claim fails == io.with_stdout failed _
   claim if succeeds { grade_file.calls.size == max(options.files.size, 1) }
 
+  if options.csv { io.with_stdout(print => print(report.gradebook_header)) }
   if options.files.is_empty() { return grade_file(none, "-", course, assigned, options) }
 
   var highest = Outcome.all_correct

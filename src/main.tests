@@ -503,3 +503,50 @@ test "a right run exits with 0 only if it's the assigned one, whatever its split
     }
   })
 }
+
+const header =
+  "file,assigned,correct,mistake,drawing_problem,partly_checked,out_of_order,missing,extra,start\n"
+
+test "the gradebook has a row for each file that's graded" with scenarios {
+  with_tool(() => {
+    write_file("named, right.txt", "Homework 3\n{step_30}{step_40}{step_50}")
+    write_file("named.txt", "Homework 3\ninsert 30\n[20 30]\n")
+    write_file("photo.txt", "a\u{0}b")
+    write_file("smudged.txt", "insert 30\n[10 x]\ninsert 40\n[30 40]\n")
+    write_file(
+      "keyless.txt",
+      step_30 + step_40.replace("insert 40", "insert the next key") + step_50,
+    )
+    write_file("blank.txt", "")
+    files = "'named, right.txt' named.txt photo.txt smudged.txt keyless.txt blank.txt"
+    expect run_against(three_keys, "-k 2 --csv {each("", "--brief")} {files}") == CommandResult {
+      exit_code: 2,
+      stdout: header
+        + "\"named, right.txt\",3,3,0,0,0,0,0,0,drawing problem\n"
+        + "named.txt,3,0,0,0,1,0,2,0,drawing problem\n"
+        + "smudged.txt,3,0,1,1,0,0,1,0,correct\n"
+        + "keyless.txt,3,2,0,0,0,0,1,1,correct\n"
+        + "blank.txt,3,0,0,0,0,0,3,0,correct\n",
+      stderr: "treegrade: \"photo.txt\" isn't UTF-8 text\n",
+    }
+  })
+}
+
+test "the gradebook has its header, unless the assignment is refused" with scenarios {
+  with_tool(() => {
+    expect run_against("insert 1\ninsert 2", "-k 2 --csv", "insert 2\n[2]\ninsert 1\n[1 2]")
+      == CommandResult { exit_code: 4, stdout: "{header}-,2,1,0,0,0,1,0,0,correct\n" }
+    expect run_against(three_keys, "-k 2 --csv missing").stdout == header
+    expect run_against("[10 20]\ninsert 30\ninsert 20\n", "-k 2 --csv", step_30)
+      == refusal(": line 3 inserts 20, which is in the starting tree")
+  })
+}
+
+test "a gradebook needs an assignment" with scenarios {
+  with_tool(() => {
+    result = run_command("-k 2 --csv good")
+    expect result.exit_code == 2
+      and result.stdout == ""
+      and result.stderr.starts_with("treegrade: --csv needs --assignment")
+  })
+}

@@ -1,4 +1,4 @@
-// Writes the annotated drawings of one file, and its summary.
+// Writes the annotated drawings of one file, and its summary or its row of the gradebook.
 import unicode
 import ./course { Course }
 import ./grading { Graded, Verdict }
@@ -159,4 +159,25 @@ fn verdict_counts(verdicts: [Verdict], out_of: Str) -> List<Text> {
   }
 
   parts
+}
+
+pub const gradebook_header =
+  "file,assigned,correct,mistake,drawing_problem,partly_checked,out_of_order,missing,extra,start\n"
+
+pub fn gradebook_row(name: Str, results: [Graded], tally: Tally) -> Text {
+  counts = [
+    tally.keys.size,
+    tally.count(:correct),
+    tally.count(:mistake),
+    tally.count(:drawing_problem),
+    tally.count(:partly_checked),
+    tally.out_of_order,
+    tally.missing,
+    tally.extra(),
+  ]
+  "{csv_cell(name)},{counts.map(count => "{count}").join(",")},{verdict_text(results[0].verdict)}\n"
+}
+
+fn csv_cell(text: Str) -> Text {
+  if text.has(',') or text.has('"') { "\"{text.replace("\"", "\"\"")}\"" } else { text }
 }

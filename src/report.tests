@@ -1,3 +1,5 @@
+import csv
+import printf
 import random
 import ./assignment
 import ./grading
@@ -137,4 +139,30 @@ test "large counts in the summary have commas" {
     "Extra: step 1200 (line 1200).",
     "0 of 1,000 assigned steps correct, 1,000 missing, 1,200 extra",
   ]
+}
+
+fn row_for(name: Str, text: Str, set: Str) -> Text {
+  assigned = assignment.read(set, course_of(9))
+  results = grading.grade(text, course_of(9), assigned.start)
+  gradebook_row(name, results, tally.of(results, assigned))
+}
+
+test "a name in the gradebook is quoted only for a comma or a double quote" {
+  for (name, cell) in [(" a;b ", " a;b "), ("a,b", `"a,b"`), (`"a" b`, `"""a"" b"`)] {
+    expect row_for(name, "[5]", "insert 1") == "{cell},1,0,0,0,0,0,1,0,mistake\n"
+  }
+}
+
+test "large counts in the gradebook are plain digits" {
+  set = List.filled_by(1000, key => "insert {key}\n").join("")
+  expect row_for("-", "insert\n".repeat(1200), set) == "-,1000,0,0,0,0,0,1000,1200,correct\n"
+}
+
+test "any file's row counts each assigned key once" (pieces: List<Piece>, name: Text) {
+  text = pieces.map(piece => piece.text).join("") + "\ninsert 2\n[2]"
+  shown_name = printf.replace_control_chars(name)
+  [cells] = csv.rows(row_for(shown_name, text, "insert 1\ninsert 2\ninsert 3"), ',')
+    else panic("a row is one line")
+  expect cells.size == 10 and cells[0] == shown_name and cells[1] == "3"
+  expect cells[2..8].sum(cell => cell.to_int() else panic("a count is a number")) == 3
 }
