@@ -4,8 +4,8 @@ import os
 import subprocess
 
 
-def grade(text, max_keys, expected_code):
-    command = [os.environ["PROGRAM"], "--max-keys", str(max_keys)]
+def grade(text, max_keys, expected_code, *options):
+    command = [os.environ["PROGRAM"], "--max-keys", str(max_keys), *options]
     run = subprocess.run(command, input=text, capture_output=True, text=True, timeout=50)
     assert run.returncode == expected_code, (run.returncode, run.stderr, run.stdout[-300:])
     return run.stdout
@@ -74,3 +74,35 @@ grade(("[1]\n|\n" * 63 + "[1]\ninsert 2\n") * 2, 2, 1)
 
 # Very many mistakes, as deep as they can be.
 assert grade("[1]\n|\n" * 63 + str([1] * 100_000), 100_000, 1).count("comes after") == 99_999
+
+
+def grade_against(assignment, text, max_keys, expected_code, *options):
+    with open("set.txt", "w") as file:
+        file.write(assignment)
+    return grade(text, max_keys, expected_code, "--assignment", "set.txt", *options)
+
+
+def headings(keys):
+    return "".join(f"insert {key}\n" for key in keys)
+
+
+# As many assigned keys as fit, stated in order, backward, in swapped pairs, and one over and over.
+count = 77_000
+for keys, counts in [
+    (range(count), f"{count},0,0,0,0"),
+    (reversed(range(count)), f"1,0,{count - 1},0,0"),
+    ((key ^ 1 for key in range(count)), f"{count // 2},0,{count // 2},0,0"),
+    ([5] * 111_000, f"1,0,0,{count - 1},110999"),
+]:
+    text = headings(keys)
+    gradebook = grade_against(headings(range(count)), text, 2, 3, "--csv")
+    assert gradebook.endswith(f"\n-,{count},0,0,{counts},correct\n"), gradebook
+    assert f"0 of {count:,} assigned steps" in grade_against(headings(range(count)), text, 2, 3)
+
+# A very large assigned tree, which is left out or unreadable, before very many steps.
+assignment = f"{list(range(1, 135_000))}\ninsert 0\n"
+text = "insert 0\n" * 50_000 + "insert 0\n[0]\n" * 40_000
+assert grade_against(assignment, text, 200_000, 1).count("by now") == 134_999
+assert "by now" not in grade_against(assignment, "Ann\n" + text, 200_000, 1)
+grade_against(assignment, f"Ann\ninsert 0\n{list(range(135_000))}", 200_000, 3)
+grade_against(assignment, f"insert 0\n{list(range(135_000))}", 200_000, 0)
