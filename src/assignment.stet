@@ -3,13 +3,14 @@ import ./course { Course }
 import ./definition { holds, is_btree }
 import ./drawing { Drawing }
 import ./grading { read_section }
+import ./matching { are_distinct }
 import ./problems { Trouble }
 import ./shape
 import ./sheet { Section }
 
 pub type Assignment { pub readonly start: Drawing, pub readonly keys: List<Int> }
   claim not @keys.is_empty()
-  claim every at in 0..@keys.size, earlier in 0..at { @keys[earlier] != @keys[at] }
+  claim are_distinct(@keys)
   claim every key in @keys { not holds(@start.tree, key) }
 
 pub type Refusal =

@@ -18,10 +18,25 @@ pub spec fn states_just(results: [Graded], keys: [Int]) -> Bool {
 }
 
 pub fn of(results: [Graded], assigned: Assignment) -> Tally {
+  // Every assigned key is counted exactly once.
+  claim result.keys == assigned.keys
+  claim result.count(:correct)
+      + result.count(:mistake)
+      + result.count(:drawing_problem)
+      + result.count(:partly_checked)
+      + result.out_of_order
+      + result.missing
+    == assigned.keys.size
+  claim result.is_all_matched() == states_just(results, assigned.keys)
+
   steps = results[1..]
   matched = matching.match_steps(assigned.keys, steps.map(graded => stated_key(graded)))
   var verdicts = List<Verdict>(), out_of_order = 0, missing = 0
-  for standing in matched.standings {
+  for at, standing in matched.standings {
+    invariant out_of_order >= 0 and missing >= 0 and verdicts.size + out_of_order + missing == at
+    invariant (out_of_order + missing == 0)
+      == every done in 0..at { matched.standings[done] is :matched(_) }
+
     match standing {
       :matched(step) => verdicts.push(steps[step].verdict)
       :out_of_order(_) => out_of_order += 1

@@ -33,6 +33,13 @@ spec fn takes_earliest(run: [Int], lengths: [Int], longest: Int) -> Bool {
   }
 }
 
+pub proof fn rises_throughout(run: [Int], values: [Int?]) {
+  require is_run(run, values)
+  claim every later in 0..run.size, earlier in 0..later { rises(values, run[earlier], run[later]) }
+
+  if run.size > 0 { rises_throughout(run[..run.size - 1], values) }
+}
+
 proof fn earliest_is_best(run: [Int], other: [Int], values: [Int?], lengths: [Int]) {
   require are_run_lengths(lengths, values, 0), is_run(other, values)
   require takes_earliest(run, lengths, run.size), every length in lengths { length <= run.size }
