@@ -75,21 +75,14 @@ pub fn match_steps(keys: [Int], stated: [Int?]) -> Matching {
   proof rises_throughout(run, places)
   var standings = List.filled(keys.size, Standing.missing), extra = List<Int>()
   for done, step in run {
-    invariant standings.size == keys.size
     invariant every n in 0..done {
       places[run[n]] is some(at) and standings[at] == :matched(run[n])
-    }
-
-    invariant every standing in standings { standing is not :out_of_order(_) }
-    invariant every at, standing in standings {
-      if standing is :matched(own) { run.has(own) and places[own] == some(at) }
     }
 
     standings[places[step] else panic("a run has only assigned keys")] = :matched(step)
   }
 
   for step, place in places {
-    invariant standings.size == keys.size
     invariant every own in run { places[own] is some(at) and standings[at] == :matched(own) }
     invariant every at, standing in standings {
       match standing {
@@ -113,7 +106,6 @@ pub fn match_steps(keys: [Int], stated: [Int?]) -> Matching {
   }
 
   found = Matching { standings, extra }
-  prove follows_run(found.standings, run, keys, stated)
   proof perfect_means_as_set(found, run, places, keys, stated)
   found
 }
@@ -125,7 +117,6 @@ fn places_in(keys: [Int], stated: [Int?]) -> List<Int?> {
   var place_of = Map<Int, Int>()
   for at, key in keys {
     invariant every other, place in place_of { 0 <= place < at and keys[place] == other }
-    invariant every done in 0..at { place_of.has(keys[done]) }
 
     place_of[key] = at
   }

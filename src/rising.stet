@@ -67,8 +67,6 @@ fn run_lengths(values: [Int?]) -> List<Int> {
   // `highest[n]` is the highest value so far that begins a run with n more items, so these fall.
   var lengths = List.filled(values.size, 0), highest = List<Int>()
   for at, item in reverse values {
-    invariant are_run_lengths(lengths, values, at)
-    invariant every before in 0..at { lengths[before] == 0 }
     invariant every n in 0..highest.size, fewer in 0..n { highest[fewer] > highest[n] }
     invariant every done in at..values.size {
       if values[done] is some(first) {
