@@ -57,28 +57,60 @@ Draw the starting tree, or nothing for an empty one. Then for each step write `i
 
 A readable step that follows an unreadable or missing drawing, or whose heading has no key, still has to hold every key of the last readable drawing, and every key stated since. Its splits, and any extra or restated keys, stay unchecked.
 
+## Grading against an assignment
+
+With `--assignment FILE`, each file is also compared with what was set. The assignment is written like homework: a starting tree, or nothing for an empty one, and a heading for each key. Readable drawings under its headings are ignored, so a worked solution serves.
+
+    [10 20]
+    insert 30
+    insert 40
+    insert 50
+
+It's refused wherever homework would be, or if it has an unreadable drawing, a start that isn't a B-tree under the settings, no steps, a heading with no key, or a key that's repeated or in its starting tree. Then one line on standard error says why, nothing is graded, and the exit code is 2.
+
+A student may leave out the starting tree. A different one is a mistake, and the steps are still judged from it. After an unreadable one, the first step is correct if it would be from the assigned tree.
+
+As many steps as possible are matched to the assigned keys, keeping the order of both, and the earliest steps win a tie. A matched key counts under its step's verdict. Any other is *out of order* if a step states it, and the first such step is its own, or else it's *missing*. The remaining steps are *extra*. Without `--brief`, these are listed above the summary:
+
+    Out of order: insert 30, at step 2 (line 6).
+    Missing: insert 50.
+    Extra: step 3 (line 10).
+    ann.txt: 1 of 3 assigned steps correct, 1 out of order, 1 missing, 1 extra
+
+An exit code that would be 0 is 4 if any file has something out of order, missing or extra.
+
+`--csv` needs an assignment, and prints only a gradebook, with a row for each file that's graded. `start` is `correct` (also if it's left out), `mistake` or `drawing problem`.
+
+    file,assigned,correct,mistake,drawing_problem,partly_checked,out_of_order,missing,extra,start
+    ann.txt,3,1,0,0,0,1,1,1,correct
+
 ## What's proved, and what's tested
 
-The proofs of grading begin with the trees that were read from the drawings, and end at the verdicts, the offered trees and the exit code. They rest on the definitions of a B-tree in src/definition.stet, and of an allowed insertion in src/allowed.stet and `Course.allows`.
+The proofs of grading begin with the trees that were read from the drawings, and end at the verdicts, the offered trees, the counts and the exit code. They rest on the definitions of a B-tree in src/definition.stet, and of an allowed insertion in src/allowed.stet and `Course.allows`. With an assignment, its tree counts as the drawing of a start that's left out.
 
 Proved, for any trees and settings:
 - **Every allowed split is accepted, and no other.** After a B-tree, a readable step with a stated key is correct if the course's insertion can give its tree, and is otherwise a mistake.
-- A step is only called correct if it keeps all the keys of the drawing before and adds exactly the stated one, its keys are in order, every box is within the course's limits with one child for each gap, and its leaves are at one depth. The starting tree is correct exactly when it's a readable B-tree.
+- A step is only called correct if it keeps all the keys of the drawing before (or of the assigned tree, after an unreadable start) and adds exactly the stated one, its keys are in order, every box is within the course's limits with one child for each gap, and its leaves are at one depth. The starting tree is correct exactly when it's a readable B-tree, and the assigned one if there's an assignment. Any other readable start is a mistake.
 - A readable step is always a mistake if it lacks its stated key, a key of the last readable drawing before it, or a key stated since.
-- A step is "partly checked" exactly when it's a B-tree with a stated key and lacks none of those, but the drawing before it is unreadable, or isn't a B-tree. In that last case the stated key also has to be new, and the only change to the keys.
+- A step is "partly checked" exactly when it's a B-tree with a stated key and lacks none of those, but the drawing before it is unreadable, or isn't a B-tree. In that last case the stated key also has to be new, and the only change to the keys. But after an unreadable start, a first step that follows from the assigned tree is correct.
 - A drawing that's found unreadable gets a drawing problem, and no mistake. Every step that's found in the file gets a verdict.
 - If a file's drawings are all correct, and a copy has the same headings and the same trees, except that some can't be read, the copy has no mistake.
 - Of the faulty steps that have a stated key and follow a readable B-tree, the first is offered a tree, and so is the first that's a mistake. No other step is.
 - An offered tree comes from the previous one by the course's insertion, so it's a B-tree with the right keys, and it would pass. If the key was already there, it's the previous tree.
 - Once the command line is parsed, its settings are the ones that are used, and are refused only if no split could meet them. With `--split either`, an early split has to be able to.
-- A file that can't be read, is larger than 1,000,000 bytes or has a zero byte is refused, and isn't graded or reported on. Every other file is graded, whichever were refused, unless writing a report fails.
-- With settings that are accepted, the exit code is 2 if a file is refused or writing the report fails. Otherwise it's 1 if any drawing is a mistake, 0 if every file has a step and all its drawings are correct, and else 3. (A closed pipe stops the program before that, with 141.)
+- An assignment is only accepted if its start is a readable B-tree, and its headings give one or more keys, none repeated or in that tree. If it's refused, there's no report, and the exit code is 2.
+- Given the keys that the steps state, no matching that keeps both orders is larger than the one that's chosen, and none as large has an earlier step. Each other key has the first step that states it, or is missing if none does, and just the steps that are left are extra.
+- **Every assigned key is counted exactly once:** the counts other than extra add up to the number assigned. Nothing is out of order, missing or extra exactly when the steps state just the assigned keys, in order.
+- A student's file that can't be read, is larger than 1,000,000 bytes or has a zero byte is refused, and isn't graded or reported on. Every other file is graded, whichever were refused, unless the assignment is refused or writing a report fails.
+- With settings that are accepted, the exit code is 2 if a file is refused or writing the report fails. Otherwise it's 1 if any drawing is a mistake, 0 if every file has a step and all its drawings are correct, and else 3. With an assignment, that 0 is 4 unless every file's steps state just the assigned keys, in order. (A closed pipe stops the program before that, with 141.)
 
 Only tested:
 - **Reading the drawings, including which lines count as unclear.** Generated drawings in a student's style, with frames, any separators, uneven spacing and long, bent lines, have to be read as the tree that they show. Smudged ones, and every small scribble in a few places, have to be read or refused just as a separate, slow model says. Straight lines that cross have to be refused, unless they look just like two that run side by side.
 - That the definition of an allowed insertion is the one that courses mean. The grader is compared with a second model that lists every allowed tree, on generated runs with capacities of 2 to 6 and any settings.
 - Dividing a file at its headings, so that a remark beside a row never makes a right step a mistake.
 - Parsing the command line, that each name opens its own file, the exit code for a wrong option, and the line that a refused file gets.
+- That a sound assignment is accepted, that one with an unreadable drawing under a heading is refused, and the reason that's given.
+- That each assigned key goes under the right count, the list above the summary, and the gradebook's text.
 - That an offered tree keeps the allowed splits of a faulty drawing, and that it's printed so as to pass when it's copied in.
 - Which mistakes are listed for a step, and the report's words, marks and summary, including its sentence about each split.
 - That no file crashes the program, and its speed on very large ones.
