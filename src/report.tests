@@ -148,7 +148,12 @@ fn row_for(name: Str, text: Str, set: Str) -> Text {
 }
 
 test "a name in the gradebook is quoted only for a comma or a double quote" {
-  for (name, cell) in [(" a;b ", " a;b "), ("a,b", `"a,b"`), (`"a" b`, `"""a"" b"`)] {
+  for (name, cell) in [
+    (" a;b ", " a;b "),
+    ("\u{feff}", "\u{feff}"),
+    ("a,b", `"a,b"`),
+    (`"a" b`, `"""a"" b"`),
+  ] {
     expect row_for(name, "[5]", "insert 1") == "{cell},1,0,0,0,0,0,1,0,mistake\n"
   }
 }
@@ -161,8 +166,8 @@ test "large counts in the gradebook are plain digits" {
 test "any file's row counts each assigned key once" (pieces: List<Piece>, name: Text) {
   text = pieces.map(piece => piece.text).join("") + "\ninsert 2\n[2]"
   shown_name = printf.replace_control_chars(name)
-  [cells] = csv.rows(row_for(shown_name, text, "insert 1\ninsert 2\ninsert 3"), ',')
-    else panic("a row is one line")
+  row = row_for(shown_name, text, "insert 1\ninsert 2\ninsert 3")
+  [_, cells] = csv.rows(gradebook_header + row, ',') else panic("a row is one line")
   expect cells.size == 10 and cells[0] == shown_name and cells[1] == "3"
   expect cells[2..8].sum(cell => cell.to_int() else panic("a count is a number")) == 3
 }
