@@ -1,7 +1,8 @@
 # Notes
 
 ## Open questions about the spec
-- Should the gradebook guard against a file's name that begins with `=`, `+`, `-` or `@`? A spreadsheet may run it as a formula. For now it's written just as in the summary, as the ticket asks.
+- Should a line that begins with a letter be skipped even if it holds part of the drawing, as `Start: [10 20]` and `Leaves: [10] [30]` do? The ticket on remarks says so, but what's left would be graded as the whole tree, against rules 1 to 4 and 7. For now such a line is still a drawing problem, and README.md says how it's told from a remark. The price is that `Homework [3]` is one too.
+- Should a mistyped heading, such as `insrt 40` or `now add 40`, get a warning? By rule 11 it's a remark, so its drawing joins the step before. Two trees there are a drawing problem. But if that step has no drawing of its own, this one is graded in its place, and is a mistake.
 
 ## Rules that must always hold
 1. A correct step is never marked wrong, whichever of the course's splits I chose.
@@ -14,6 +15,8 @@
 8. A student's file that's refused never keeps the others from being graded.
 9. With an assignment, my file exits with 0 exactly when it's readable, starts from the assigned tree and inserts just the assigned keys, in order, each correctly, whichever allowed splits I chose.
 10. Every assigned key is counted exactly once, so the counts other than extra add up to the number assigned.
+11. A remark in plain words, such as my name, changes nothing in my report but its line numbers.
+12. No name in the gradebook begins like a spreadsheet's formula, apart from the lone `-` for standard input.
 
 ## Other rules
 - A course has four settings: the most and the fewest keys in a box, when a box splits, and which key moves up. They come from the command line, so a student's file can't change them.
@@ -35,6 +38,8 @@
 - Depth goes by lines, not by rows on the page. The root is at depth 0, and leaves are compared with the leftmost one.
 - A line with the word `insert` is a heading, as in `Step 2: Insert 30`. The first drawing may have the heading `start`.
 - But if the text before `insert` begins like a line or a frame, or has brackets with no letter in them, the line is a row of a drawing, and its words are a drawing problem. So is one with a piece of a line after its last letter, as `insert -> / \` does, or that has any part of a drawing after an `insert` that touches a parenthesis, as `(insert 30) [10 30]` does. `insert 30 [10 30]` is a heading with no key.
+- Any white space may come before a remark, even a tab. A `start` that comes after a row or a step isn't a heading, so it's a remark.
+- `insert` only counts as a word between spaces, colons and parentheses. So `Nothing splits on this insert.` is a remark, and `I insert it here.` is a heading with no key.
 - In a heading, colons and parentheses count as spaces. One full stop after the key is ignored, even in `insert(30).`, but `insert 3.5` has no key.
 - A `#` between the word `step`, in any case, and a digit doesn't begin a comment, unless the line's comment has already begun. Any white space may come before that `#`, and none after it. `footstep` and `1step` aren't that word.
 - A heading without exactly one key, a step with no drawing and a file with no steps count as drawing problems.
