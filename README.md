@@ -79,7 +79,7 @@ As many steps as possible are matched to the assigned keys, keeping the order of
 
 An exit code that would be 0 is 4 if any file has something out of order, missing or extra.
 
-`--csv` needs an assignment, and prints only a gradebook, with a row for each file that's graded. `start` is `correct` (also if it's left out), `mistake` or `drawing problem`.
+`--csv` needs an assignment, and prints only a gradebook, with a row for each file that's graded. `start` is `correct` (also if it's left out), `mistake` or `drawing problem`. A file's name that begins with `=`, `+`, `-` or `@` gets `./` in front, so that a spreadsheet doesn't take it for a formula. Standard input is still `-`.
 
     file,assigned,correct,mistake,drawing_problem,partly_checked,out_of_order,missing,extra,start
     ann.txt,3,1,0,0,0,1,1,1,correct
@@ -101,6 +101,7 @@ Proved, for any trees and settings:
 - An assignment is only accepted if its start is a readable B-tree, and its headings give one or more keys, none repeated or in that tree. If it's refused, there's no report, and the exit code is 2.
 - Given the keys that the steps state, no matching that keeps both orders is larger than the one that's chosen, and none as large has an earlier step. Each other key has the first step that states it, or is missing if none does, and just the steps that are left are extra.
 - **Every assigned key is counted exactly once:** the counts other than extra add up to the number assigned. Nothing is out of order, missing or extra exactly when the steps state just the assigned keys, in order.
+- **No row of the gradebook begins with `=`, `+`, `-` or `@`,** even inside quotes, unless its name is the lone `-`.
 - A student's file that can't be read, is larger than 1,000,000 bytes or has a zero byte is refused, and isn't graded or reported on. Every other file is graded, whichever were refused, unless the assignment is refused or writing a report fails.
 - With settings that are accepted, the exit code is 2 if a file is refused or writing the report fails. Otherwise it's 1 if any drawing is a mistake, 0 if every file has a step and all its drawings are correct, and else 3. With an assignment, that 0 is 4 unless every file's steps state just the assigned keys, in order. (A closed pipe stops the program before that, with 141.)
 

@@ -542,6 +542,19 @@ test "the gradebook has its header, unless the assignment is refused" with scena
   })
 }
 
+test "a name like a formula is changed in the gradebook, and nowhere else" with scenarios {
+  with_tool(() => {
+    write_file("-1.txt", "insert 1\n[1]")
+    expect run_against("insert 1", "-k 2 --csv -- -1.txt -", "insert 1\n[1]") == CommandResult {
+      stdout: "{header}./-1.txt,1,1,0,0,0,0,0,0,correct\n-,1,1,0,0,0,0,0,0,correct\n",
+    }
+
+    report = run_against("insert 1", "-k 2 -- -1.txt -1.txt").stdout
+    expect report.starts_with("== -1.txt ==\n")
+    expect report.ends_with("\n-1.txt: 1 of 1 assigned step correct\n")
+  })
+}
+
 test "a gradebook needs an assignment" with scenarios {
   with_tool(() => {
     result = run_command("-k 2 --csv good")

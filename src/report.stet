@@ -164,7 +164,19 @@ fn verdict_counts(verdicts: [Verdict], out_of: Str) -> List<Text> {
 pub const gradebook_header =
   "file,assigned,correct,mistake,drawing_problem,partly_checked,out_of_order,missing,extra,start\n"
 
+// A spreadsheet takes off a cell's quotes before it looks for a formula.
+spec fn begins_like_formula(row: [u8]) -> Bool {
+  row.get(if row.get(0) == '"' { 1 } else { 0 }) is some('=' | '+' | '-' | '@')
+}
+
 pub fn gradebook_row(name: Str, results: [Graded], tally: Tally) -> Text {
+  claim if name != "-" { not begins_like_formula(result.bytes) }
+
+  // Any other name is left as it is, unless it needs quotes.
+  claim if not begins_like_formula(name.bytes) and not name.has(',') and not name.has('"') {
+    result.starts_with(name)
+  }
+
   counts = [
     tally.keys.size,
     tally.count(:correct),
@@ -175,7 +187,13 @@ pub fn gradebook_row(name: Str, results: [Graded], tally: Tally) -> Text {
     tally.missing,
     tally.extra(),
   ]
-  "{csv_cell(name)},{counts.map(count => "{count}").join(",")},{verdict_text(results[0].verdict)}\n"
+  cell = csv_cell(without_formula(name))
+  "{cell},{counts.map(count => "{count}").join(",")},{verdict_text(results[0].verdict)}\n"
+}
+
+// Students name their own files, and a spreadsheet would run some names. "-" is standard input.
+fn without_formula(name: Str) -> Text {
+  if name != "-" and name.get(0) is some('=' | '+' | '-' | '@') { "./{name}" } else { name }
 }
 
 fn csv_cell(text: Str) -> Text {

@@ -158,6 +158,22 @@ test "a name in the gradebook is quoted only for a comma or a double quote" {
   }
 }
 
+test "a name that begins like a formula gets ./ in front, inside any quotes" {
+  for (name, cell) in [
+    ("=1+1", "./=1+1"),
+    ("+", "./+"),
+    ("--", "./--"),
+    ("-,", `"./-,"`),
+    (`@a("b")`, `"./@a(""b"")"`),
+    (`"=a`, `"""=a"`),
+    ("a=b", "a=b"),
+    ("./=a", "./=a"),
+    ("-", "-"),
+  ] {
+    expect row_for(name, "[5]", "insert 1") == "{cell},1,0,0,0,0,0,1,0,mistake\n"
+  }
+}
+
 test "large counts in the gradebook are plain digits" {
   set = List.filled_by(1000, key => "insert {key}\n").join("")
   expect row_for("-", "insert\n".repeat(1200), set) == "-,1000,0,0,0,0,0,1000,1200,correct\n"
@@ -168,6 +184,8 @@ test "any file's row counts each assigned key once" (pieces: List<Piece>, name: 
   shown_name = printf.replace_control_chars(name)
   row = row_for(shown_name, text, "insert 1\ninsert 2\ninsert 3")
   [_, cells] = csv.rows(gradebook_header + row, ',') else panic("a row is one line")
-  expect cells.size == 10 and cells[0] == shown_name and cells[1] == "3"
+  is_formula = shown_name != "-" and ["=", "+", "-", "@"].any(sign => shown_name.starts_with(sign))
+  expect cells[0] == if is_formula { "./{shown_name}" } else { shown_name }
+  expect cells.size == 10 and cells[1] == "3"
   expect cells[2..8].sum(cell => cell.to_int() else panic("a count is a number")) == 3
 }
