@@ -55,11 +55,16 @@ Draw the starting tree, or nothing for an empty one. Then for each step write `i
 - **A line starts in a gap:** under the space between two keys, or at either end of the box. A slanting line may be under a key's edge, if just one gap is next to it.
 - A line that starts under a key, breaks off, forks, crosses another or is equally near two boxes is a drawing problem.
 
+A line that begins with a letter, of any alphabet and after any spaces, is a **remark**, as `Name: Ann Lee` and `No split is needed.` are. It's skipped like a comment wherever it stands, and the other lines keep their numbers. These aren't remarks:
+- The heading `start`, and any line with the word `insert`.
+- Words on a line that begins with anything else, as in `2. No split` or `[10] no split`.
+- A row of a drawing with a label in front, as in `Start: [10 20]`. That's a drawing problem.
+
 A readable step that follows an unreadable or missing drawing, or whose heading has no key, still has to hold every key of the last readable drawing, and every key stated since. Its splits, and any extra or restated keys, stay unchecked.
 
 ## Grading against an assignment
 
-With `--assignment FILE`, each file is also compared with what was set. The assignment is written like homework: a starting tree, or nothing for an empty one, and a heading for each key. Readable drawings under its headings are ignored, so a worked solution serves.
+With `--assignment FILE`, each file is also compared with what was set. The assignment is written like homework: a starting tree, or nothing for an empty one, and a heading for each key. Readable drawings under its headings are ignored, so a worked solution serves. A remark in it needs a `#`.
 
     [10 20]
     insert 30

@@ -34,7 +34,7 @@ pub fn Refusal.reason(self) -> Text {
 
 // Fails with the first fault in the file.
 pub fn read(text: Str, course: Course) -> Assignment {
-  spec found = sheet.sections(text)
+  spec found = sheet.sections(text, :teacher)
   claim if succeeds {
     read_section(found[0]) == :clear(result.start) and is_btree(result.start.tree, course)
   }
@@ -44,7 +44,7 @@ pub fn read(text: Str, course: Course) -> Assignment {
       and every at, key in result.keys { found[at + 1].heading == :insert(some(key)) }
   }
 
-  sections = sheet.sections(text)
+  sections = sheet.sections(text, :teacher)
   start = drawing_in(sections[0]) else panic("a start with no rows is the empty tree")
   if not shape.flaws(start.tree, course).is_empty() {
     fail Refusal.bad_start(sections[0].rows[0].line)

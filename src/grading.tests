@@ -213,11 +213,19 @@ test "making some drawings of a right run unreadable never earns a mistake" (
     allowed = allowed_trees(root, key, plan.course())
     root = allowed[rng.below(allowed.size)]
     drawn = layout.draw(root).join("\n")
+
+    // Under a heading with no drawing, a remark would leave this drawing to be graded in its place.
+    label = if text.lines().last() is some(line) and line.starts_with("insert") {
+      "2. "
+    } else {
+      ""
+    }
+
     text.add(match rng.below(6) {
       0 => "insert {key}\n"
       1 => "insert {key}\n{drawn} oops\n"
       2 => "insert it\n{drawn}\n"
-      3 => "now add {key}\n{drawn}\n"  // This isn't a heading, so it spoils the drawing before.
+      3 => "{label}now add {key}\n{drawn}\n"  // Not a heading, so it spoils the drawing before.
       else => "insert {key}\n{drawn}\n"
     })
   }
@@ -225,9 +233,14 @@ test "making some drawings of a right run unreadable never earns a mistake" (
   expect grade(text, plan.course()).all(graded => graded.verdict is not :mistake)
 }
 
+test "a mistyped heading is a remark, so its drawing joins the step before" {
+  expect verdicts("insert 1\n[1]\nnow add 2\n[1 2]") == "correct drawing_problem*"
+  expect verdicts("insert 1\nnow add 2\n[1 2]") == "correct mistake*"
+}
+
 test "a start that's left out counts as the assigned tree" {
   assigned = drawing.read(["[1]"])
-  left_out = each("", "start\n", "# Ann\n\n")
+  left_out = each("", "start\n", "# Ann\n\n", "Ann\n\n", "Ann\nstart\nAs it was set.\n")
   expect verdicts(left_out + "insert 2\n[1 2]", assigned) == "correct correct"
   expect verdicts(left_out + "insert 2\n[2]", assigned) == "correct mistake*"
   expect verdicts(left_out + "insert 2\ninsert 3\n[2 3]", assigned)
@@ -246,7 +259,7 @@ test "another start is a mistake, and the steps are judged from it" {
 
 test "after an unreadable start, the assigned tree can only make the first step correct" {
   assigned = drawing.read(["[1]"])
-  expect verdicts("Ann\ninsert 2\n[1 2]", assigned) == "drawing_problem correct"
+  expect verdicts("?\ninsert 2\n[1 2]", assigned) == "drawing_problem correct"
   for steps in [
     "insert 2\n[2]",
     "insert 2\n[2 1]",
@@ -254,6 +267,6 @@ test "after an unreadable start, the assigned tree can only make the first step 
     "insert\n[1 2]",
     "insert 3\ninsert 2\n[1 2]",
   ] {
-    expect grade("Ann\n{steps}", course_of(2), assigned) == grade("Ann\n{steps}", course_of(2))
+    expect grade("?\n{steps}", course_of(2), assigned) == grade("?\n{steps}", course_of(2))
   }
 }

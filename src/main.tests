@@ -522,12 +522,25 @@ test "the gradebook has a row for each file that's graded" with scenarios {
     expect run_against(three_keys, "-k 2 --csv {each("", "--brief")} {files}") == CommandResult {
       exit_code: 2,
       stdout: header
-        + "\"named, right.txt\",3,3,0,0,0,0,0,0,drawing problem\n"
-        + "named.txt,3,0,0,0,1,0,2,0,drawing problem\n"
+        + "\"named, right.txt\",3,3,0,0,0,0,0,0,correct\n"
+        + "named.txt,3,0,1,0,0,0,2,0,correct\n"
         + "smudged.txt,3,0,1,1,0,0,1,0,correct\n"
         + "keyless.txt,3,2,0,0,0,0,1,1,correct\n"
         + "blank.txt,3,0,0,0,0,0,3,0,correct\n",
       stderr: "treegrade: \"photo.txt\" isn't UTF-8 text\n",
+    }
+  })
+}
+
+test "the gradebook shows an unreadable start, and a step that's partly checked" with scenarios {
+  with_tool(() => {
+    write_file("right.txt", "3. Homework\n{step_30}{step_40}{step_50}")
+    write_file("partly.txt", "3. Homework\ninsert 30\n[20 30]\n")
+    expect run_against(three_keys, "-k 2 --csv right.txt partly.txt") == CommandResult {
+      exit_code: 3,
+      stdout: header
+        + "right.txt,3,3,0,0,0,0,0,0,drawing problem\n"
+        + "partly.txt,3,0,0,0,1,0,2,0,drawing problem\n",
     }
   })
 }
@@ -561,5 +574,148 @@ test "a gradebook needs an assignment" with scenarios {
     expect result.exit_code == 2
       and result.stdout == ""
       and result.stderr.starts_with("treegrade: --csv needs --assignment")
+  })
+}
+
+test "a name, a date and an explanation are skipped" with scenarios {
+  input = """
+    Name: Ann Lee
+    Date: 1/8/2027
+
+    start
+    [10]
+    insert 20
+    [10 20]
+    No split is needed.
+    """
+  report = """
+    Start (line 4): correct
+      5 | [10]
+
+    Step 1, insert 20 (line 6): correct
+      7 | [10 20]
+
+    -: 1 of 1 step correct
+    """
+  with_tool(() => {
+    expect run_command("-k 2", input: input) == CommandResult { stdout: "{report}\n" }
+  })
+}
+
+test "a remark may be in any alphabet, and inside a drawing" with scenarios {
+  input = """
+    start
+    [10 20]
+    Now insert 30
+      Élodie thinks that the root splits:
+       [20]
+       /  \\
+    Листья
+    [10]  [30]
+    """
+  report = """
+    Start (line 1): correct
+      2 | [10 20]
+
+    Step 1, insert 30 (line 3): correct
+      5 |    [20]
+      6 |    /  \\
+      8 | [10]  [30]
+
+    -: 1 of 1 step correct
+    """
+  with_tool(() => {
+    expect run_command("-k 2", input: input) == CommandResult { stdout: "{report}\n" }
+  })
+}
+
+test "a remark doesn't hide a mistake" with scenarios {
+  input = """
+    [10 20]
+    insert 30
+    There is room for 30.
+    [10 20 30]
+    """
+  report = """
+    Start (line 1): correct
+      1 | [10 20]
+
+    Step 1, insert 30 (line 2): mistake
+      4 | [10 20 30]
+        | ^^^^^^^^^^
+      Mistake at line 4, column 1: this box has 3 keys, but can hold at most 2.
+
+      A correct next tree:
+           [20]
+          /    \\
+        [10]  [30]
+      [10 20 30] splits, and 20 moves up.
+
+    -: 0 of 1 step correct, 1 with a mistake
+    """
+  with_tool(() => {
+    expect run_command("-k 2", input: input) == CommandResult { exit_code: 1, stdout: "{report}\n" }
+  })
+}
+
+test "a step with only a remark has no drawing" with scenarios {
+  input = """
+    Bo Chen
+    insert 30
+    I ran out of time.
+    """
+  report = """
+    Step 1, insert 30 (line 2): drawing problem
+      Drawing problem: this step has no drawing.
+
+      A correct next tree:
+        [30]
+      No box splits.
+
+    -: 0 of 1 step correct, 1 with a drawing problem
+    """
+  with_tool(() => {
+    expect run_command("-k 2", input: input) == CommandResult { exit_code: 3, stdout: "{report}\n" }
+  })
+}
+
+test "words on a line that doesn't begin with a letter are a drawing problem" with scenarios {
+  with_tool(() => {
+    write_file("numbered.txt", "insert 10\n[10]\n2. No split\n")
+    write_file("after.txt", "insert 10\n[10] no split\n")
+    write_file("only.txt", "Cy Diaz\nHomework 3\n")
+    write_file("=ann.txt", "Ann Lee\ninsert 10\n[10]\n")
+    expect run_command("-k 2 --brief numbered.txt after.txt only.txt =ann.txt") == CommandResult {
+      exit_code: 3,
+      stdout: "numbered.txt: 0 of 1 step correct, 1 with a drawing problem\n"
+        + "after.txt: 0 of 1 step correct, 1 with a drawing problem\n"
+        + "only.txt: no steps, since no heading says \"insert KEY\"\n"
+        + "=ann.txt: 1 of 1 step correct\n",
+    }
+  })
+}
+
+test "a class with remarks and odd names gets its gradebook" with scenarios {
+  with_tool(() => {
+    write_file("=1+1.txt", "Ann Lee\n{step_30}")
+    write_file("@bo, b.txt", "Bo Chen\n[10 20]\n{step_30}The root splits, and 20 moves up.\n")
+    write_file("+cy.txt", step_30)
+    write_file("a=b.txt", step_30)
+    files = "=1+1.txt '@bo, b.txt' +cy.txt a=b.txt -"
+    expect run_against("[10 20]\ninsert 30\n", "-k 2 --csv {files}", step_30) == CommandResult {
+      stdout: header
+        + "./=1+1.txt,1,1,0,0,0,0,0,0,correct\n"
+        + "\"./@bo, b.txt\",1,1,0,0,0,0,0,0,correct\n"
+        + "./+cy.txt,1,1,0,0,0,0,0,0,correct\n"
+        + "a=b.txt,1,1,0,0,0,0,0,0,correct\n"
+        + "-,1,1,0,0,0,0,0,0,correct\n",
+    }
+  })
+}
+
+test "a teacher's remark still needs a #" with scenarios {
+  with_tool(() => {
+    expect run_against("Homework 3\n[10 20]\ninsert 30\n", "-k 2", step_30)
+      == refusal(": line 1 has a drawing problem: this isn't part of a box or a line")
   })
 }

@@ -12,8 +12,11 @@ pub data SourceRow { line: Int, text: Text }
 // `rows` has no blank row at either end.
 pub data Section { heading: Heading, line: Int, rows: List<SourceRow> }
 
+// A student's remarks need no #. A teacher's do, so that a mistyped heading is noticed.
+pub type Author = student | teacher
+
 // The first section is always the start, which is blank if the file begins with a step.
-pub fn sections(text: Str) -> List<Section> {
+pub fn sections(text: Str, author: Author = :student) -> List<Section> {
   // A starting tree passes with no insertion to check, so no step may be taken for one.
   claim not result.is_empty()
   claim every at, section in result { (section.heading is :start) == (at == 0) }
@@ -33,12 +36,21 @@ pub fn sections(text: Str) -> List<Section> {
       current = Section { heading: :insert(key), line: index + 1, rows: [] }
     } else if words == ["start"] and done.is_empty() and current.rows.is_empty() {
       current.line = index + 1
-    } else {
+    } else if author is :teacher or not is_remark(content, words) {
       current.rows.push(SourceRow { line: index + 1, text: before_comment.trim_end() })
     }
   }
 
   done + [without_trailing_blanks(current)]
+}
+
+// A line with a bracket or a stroke may be a row of the drawing, with a label in front.
+fn is_remark(content: Str, words: [Text]) -> Bool {
+  content.bytes.decode_char(0) is some((first, _))
+    and unicode.is_letter(first)
+    and not words.has("insert")
+    and not page.has_drawing(content)
+    and not page.ends_with_lines(content)
 }
 
 // Any # begins a comment, except the one in "Step #1".

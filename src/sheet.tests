@@ -46,7 +46,25 @@ test "a heading that's followed by a box, a blank or a remark has no key" {
 }
 
 test "a second start isn't a heading" {
-  expect sections("insert 1\nstart")[1].rows == [SourceRow { line: 2, text: "start" }]
+  expect sections("insert 1\nstart") == sections("insert 1")
+  expect sections("insert 1\nstart", :teacher)[1].rows == [SourceRow { line: 2, text: "start" }]
+}
+
+test "a line that begins with a letter is a remark, but only in a student's file" {
+  line = each("", "  ", "\t", "\u{a0}") + each("x", "Élodie", "Листья", "王芳", "Date: 1/8/2027")
+  expect sections("{line}\n\n[1]\n{line}\n[2]\n\n{line}") == sections("#\n\n[1]\n#\n[2]\n\n#")
+  expect sections(line, :teacher)[0].rows == [SourceRow { line: 1, text: line }]
+}
+
+test "words after anything but a letter aren't a remark" {
+  line = each("2. No split", "- Ann", "(Ann)", "[1] Ann", "\"Ann\"", "\u{fffd}lodie", "٢ Ann")
+  expect sections(line)[0].rows == [SourceRow { line: 1, text: line }]
+}
+
+test "a line with the word \"insert\" is never a remark" {
+  expect headings("I insert it here.") == [:start, :insert(none)]
+  expect sections("Into [1] insert 2")[0].rows.size == 1
+  expect sections(each("I inserted 2.", "Nothing splits on this insert.")) == sections("")
 }
 
 test "a heading may have a step number, parentheses or a full stop" {

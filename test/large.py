@@ -103,6 +103,6 @@ for keys, counts in [
 assignment = f"{list(range(1, 135_000))}\ninsert 0\n"
 text = "insert 0\n" * 50_000 + "insert 0\n[0]\n" * 40_000
 assert grade_against(assignment, text, 200_000, 1).count("by now") == 134_999
-assert "by now" not in grade_against(assignment, "Ann\n" + text, 200_000, 1)
-grade_against(assignment, f"Ann\ninsert 0\n{list(range(135_000))}", 200_000, 3)
+assert "by now" not in grade_against(assignment, "?\n" + text, 200_000, 1)
+grade_against(assignment, f"?\ninsert 0\n{list(range(135_000))}", 200_000, 3)
 grade_against(assignment, f"insert 0\n{list(range(135_000))}", 200_000, 0)
