@@ -58,7 +58,7 @@ Draw the starting tree, or nothing for an empty one. Then for each step write `i
 A line that begins with a letter, of any alphabet and after any spaces, is a **remark**, as `Name: Ann Lee` and `No split is needed.` are. It's skipped like a comment wherever it stands, and the other lines keep their numbers. These aren't remarks:
 - The heading `start`, and any line with the word `insert`.
 - Words on a line that begins with anything else, as in `2. No split` or `[10] no split`.
-- A row of a drawing with a label in front, as in `Start: [10 20]`. That's a drawing problem.
+- A row of a drawing with a label in front, as in `Start: [10 20]`. That's a drawing problem, since the tree would be misread without it. A line is taken for one if it has a box with a key that the rest of the drawing lacks, or a frame's border, or if it's inside the drawing and has a `/`, `|` or `\` that doesn't follow a letter or a digit. So `The box [10 20 30] splits.` is a remark under a tree that has those keys.
 
 A readable step that follows an unreadable or missing drawing, or whose heading has no key, still has to hold every key of the last readable drawing, and every key stated since. Its splits, and any extra or restated keys, stay unchecked.
 

@@ -74,6 +74,56 @@ pub fn ends_with_lines(text: Str) -> Bool {
   false
 }
 
+// Whether some text has a piece of a line. The strokes in "and/or" and "1/8" aren't.
+pub fn has_stroke(text: Str) -> Bool {
+  var previous = ' '
+  for c in text.chars {
+    is_in_word = unicode.is_letter(previous) or previous.is_digit()
+    if plain(c) is '/' | '|' | '\\' and not is_in_word { return true }
+    previous = c
+  }
+
+  false
+}
+
+// Whether some text has the top or the bottom of a frame.
+pub fn has_border(text: Str) -> Bool {
+  cells = plain_text(text)
+  cells.contains("+--") or cells.contains("+-+")
+}
+
+// The numbers in some text, as they're written, whether or not they'd do as keys.
+pub fn numbers(text: Str) -> List<Text> {
+  cells = plain_text(text)
+  unicode
+    .split_where(cells, c => c is not '0'..='9' | '-')
+    .filter(word => word.bytes.any(byte => byte.is_digit()))
+    .map(word => copy word)
+}
+
+// Those that are in a box, even if it lacks a bracket. As above, "[Step 2]" isn't a box.
+pub fn boxed_numbers(text: Str) -> List<Text> {
+  var found = List<Text>()
+  for at, part in text.split('[').list() {
+    (inside, after) = part.cut(']')
+    is_box = if at == 0 {
+      after is not none
+    } else {
+      not inside.chars.any(c => unicode.is_letter(c))
+    }
+
+    if is_box { found.append(numbers(inside)) }
+  }
+
+  found
+}
+
+fn plain_text(text: Str) -> Text {
+  var cells = ""
+  for c in text.chars { cells.push_char(plain(c)) }
+  cells
+}
+
 pub fn read(lines: [Str]) -> Page {
   var ink = lines.map(line => line.char_list().map(c => plain(c)))
   var boxes = List<DrawnBox>(), problems = List<Problem>()

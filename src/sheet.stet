@@ -22,6 +22,7 @@ pub fn sections(text: Str, author: Author = :student) -> List<Section> {
   claim every at, section in result { (section.heading is :start) == (at == 0) }
 
   var done = List<Section>(), current = Section { heading: :start, line: 1, rows: [] }
+  var remarks = List<SourceRow>()  // the current section's
   for index, whole_line in text.lines() {
     before_comment = without_comment(whole_line)
     has_comment = before_comment.size < whole_line.size
@@ -31,26 +32,54 @@ pub fn sections(text: Str, author: Author = :student) -> List<Section> {
     spaced = content.lower_ascii().replace(":", " ")
     words = unicode.words(spaced.replace("(", " ").replace(")", " ")).map(word => copy word)
     if words.find("insert") is some(at) and not is_beside_drawing(spaced, words, at) {
-      done.push(without_trailing_blanks(current))
+      done.push(with_labeled_rows(without_trailing_blanks(current), remarks))
+      remarks.clear()
       key = key_in(words[at + 1..])
       current = Section { heading: :insert(key), line: index + 1, rows: [] }
     } else if words == ["start"] and done.is_empty() and current.rows.is_empty() {
       current.line = index + 1
-    } else if author is :teacher or not is_remark(content, words) {
-      current.rows.push(SourceRow { line: index + 1, text: before_comment.trim_end() })
+      remarks.clear()
+    } else {
+      row = SourceRow { line: index + 1, text: before_comment.trim_end() }
+      if author is :student and is_remark(content, words) {
+        remarks.push(row)
+      } else {
+        current.rows.push(row)
+      }
     }
   }
 
-  done + [without_trailing_blanks(current)]
+  done + [with_labeled_rows(without_trailing_blanks(current), remarks)]
 }
 
-// A line with a bracket or a stroke may be a row of the drawing, with a label in front.
 fn is_remark(content: Str, words: [Text]) -> Bool {
   content.bytes.decode_char(0) is some((first, _))
     and unicode.is_letter(first)
     and not words.has("insert")
-    and not page.has_drawing(content)
-    and not page.ends_with_lines(content)
+}
+
+// Puts back the remarks that may be rows of the drawing with a label in front, as "Start: [10 20]"
+// is, so that they're a drawing problem. Otherwise what's left could be graded as the whole tree.
+fn with_labeled_rows(take section: Section, remarks: [SourceRow]) -> Section {
+  if remarks.is_empty() { return section }
+
+  // A tree has each key once, so a box whose keys are all drawn elsewhere is only being quoted.
+  drawn = Set.of(section.rows.flat_map(row => page.numbers(row.text)))
+  var rows = copy section.rows, with_strokes = List<SourceRow>()
+  for remark in remarks {
+    if page.has_border(remark.text)
+        or page.boxed_numbers(remark.text).any(key => not drawn.has(key)) {
+      rows.push(remark)
+    } else if page.has_stroke(remark.text) {
+      with_strokes.push(remark)
+    }
+  }
+
+  // A row of lines has part of the drawing above it and below it, unlike "Ann Lee | CS 101".
+  lines = rows.map(row => row.line)
+  (some(top), some(bottom)) = (lines.min(), lines.max()) else return section
+  rows.append(with_strokes.filter(remark => top < remark.line < bottom))
+  Section { ..section, rows: rows.sorted_by(row => row.line) }
 }
 
 // Any # begins a comment, except the one in "Step #1".

@@ -61,6 +61,33 @@ test "words after anything but a letter aren't a remark" {
   expect sections(line)[0].rows == [SourceRow { line: 1, text: line }]
 }
 
+fn row_lines(text: Str) -> List<Int> {
+  sections(text).flat_map(section => section.rows.map(row => row.line))
+}
+
+test "a remark may quote a box whose keys are drawn" {
+  remark = each("So [-1 2 3] splits.", "Split: [\u{2212}1,2,3]", "It was []", "Question 4 [5 pts]")
+  expect row_lines("insert 3\n{remark}\n  [2]\n{remark}\n /   \\\n[-1] [3]\n{remark}") == [3, 5, 6]
+}
+
+test "a box with a key that isn't drawn is a row, whatever its label" {
+  row = each("Start: [1 2]", "I have [2] here", "x [-1]", "x [1 2", "x1 2]", "Top +-+", "a ┌──┐")
+  expect row_lines("Ann\n{row}\ninsert 2\n[2]") == [2, 4]
+  expect row_lines("[2]\ninsert 1\n{row}\nAnn\n[1]\n{row}") == [1, 3, 5, 6]
+}
+
+test "a stroke makes a row of a remark only inside a drawing" {
+  line = each("Ann Lee | 12345", "left / \\ right", "x \u{2571}", "left/ \\right")
+  expect row_lines("{line}\ninsert 1\n{line}\n[1]\n\n{line}") == [4]
+  expect row_lines("[2]\n{line}\n[1] [3]") == [1, 2, 3]
+  expect row_lines("[2]\n{line}\nLeaves: [1] [3]") == [1, 2, 3]
+  expect row_lines("[2]\n{each("and/or", "w/ room", "Date: 1/8", "Name: ___")}\n[1]") == [1, 3]
+}
+
+test "nothing above the heading \"start\" is a labeled row" {
+  expect sections("Ann Lee [12345]\nstart\n[1]") == sections("\nstart\n[1]")
+}
+
 test "a line with the word \"insert\" is never a remark" {
   expect headings("I insert it here.") == [:start, :insert(none)]
   expect sections("Into [1] insert 2")[0].rows.size == 1
