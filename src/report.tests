@@ -85,6 +85,55 @@ test "any file gets a report" (pieces: List<Piece>, noise: Text) {
   }
 }
 
+fn without_line_numbers(take results: List<Graded>) -> List<Graded> {
+  var unnumbered = results
+  for edit graded in unnumbered {
+    graded.section.line = 0
+    for edit row in graded.section.rows { row.line = 0 }
+  }
+
+  unnumbered
+}
+
+const plain_words: List<Text> = [
+  "Name: Ann O'Lee-Díaz",
+  "Date: 1/8/2027",
+  "Листья",
+  "王芳",
+  "X",
+  "Step #2",
+  "I inserted 3, and/or 7 (I think).",
+  "Start with 1 and 2.  # [9]",
+]
+
+test "remarks in plain words change nothing but the line numbers" (pieces: List<Piece>, seed: u64) {
+  var rng = random.new(seed), text = if rng.below(2) == 0 { "start\n" } else { "" }
+  var root = tree.empty()
+  for key in shuffled_keys(rng.below(8), seed) {
+    root = allowed_trees(root, key, course_of(2))[0]
+    var drawn = sketch(if rng.below(4) == 0 { random_tree(edit rng, 1) } else { root }, edit rng)
+    if rng.below(4) == 0 { drawn.smudge(edit rng) }
+    text.add("insert {key}\n\n{drawn.rows().join("\n")}\n")
+  }
+
+  scribble = pieces.map(piece => piece.text).join("")
+  file = if rng.below(2) == 0 { "{text}{scribble}\n" } else { "{scribble}\n{text}" }
+  var remarked = "", commented = ""
+  for line in file.lines() + [""] {
+    while rng.below(2) == 0 {
+      remarked.add("{" ".repeat(rng.below(3))}{plain_words[rng.below(plain_words.size)]}\n")
+      commented.add("#\n")
+    }
+
+    remarked.add("{line}\n")
+    commented.add("{line}\n")
+  }
+
+  expect report_on(remarked) == report_on(commented)
+  expect without_line_numbers(grading.grade(remarked, course_of(2)))
+    == without_line_numbers(grading.grade(file, course_of(2)))
+}
+
 test "the tree that's printed for a faulty step passes when it's copied in" (
   plan: CoursePlan,
   seed: u64,

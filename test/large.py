@@ -60,6 +60,13 @@ assert report.count("by now") == 80_000
 # A heading that's all step numbers.
 grade("Step #1 " * 124_000 + "(insert 1)\n[1]", 2, 0)
 
+# Very many remarks, very long ones, and very many that are rows with a label.
+for remarks in ["a\n" * 499_000, "é" * 499_000, "a " + "[1] " * 249_000, "a [1] /\n" * 124_000]:
+    assert grade(f"insert 1\n[1]\n{remarks}", 2, 0).count("\n") == 4
+grade(f"{list(range(70_000))}\nSo {list(range(70_000))}\ninsert 1", 70_000, 3)
+grade("insert 1\n[1]\nAnn\n" * 58_000, 2, 1)
+assert grade("a [1]\nb /\n" * 100_000, 2, 3).count("Drawing problem at") == 199_999
+
 # Very many findings on one row, of each kind.
 assert grade(str(list(range(100_000, 0, -1))), 100_000, 1).count("Mistake at") == 99_999
 for piece in ["[", "+ ", "/ ", "[1]"]:
