@@ -113,7 +113,7 @@ Proved, for any trees and settings:
 Only tested:
 - **Reading the drawings, including which lines count as unclear.** Generated drawings in a student's style, with frames, any separators, uneven spacing and long, bent lines, have to be read as the tree that they show. Smudged ones, and every small scribble in a few places, have to be read or refused just as a separate, slow model says. Straight lines that cross have to be refused, unless they look just like two that run side by side.
 - That the definition of an allowed insertion is the one that courses mean. The grader is compared with a second model that lists every allowed tree, on generated runs with capacities of 2 to 6 and any settings.
-- Dividing a file at its headings, so that a remark beside a row never makes a right step a mistake.
+- Dividing a file at its headings, so that words beside a row never make a right step a mistake.
 - **That a remark in plain words changes nothing but line numbers,** and that labels in front of a right step's rows make it a drawing problem, never a mistake. Both are tried on generated files.
 - Parsing the command line, that each name opens its own file, the exit code for a wrong option, and the line that a refused file gets.
 - That a sound assignment is accepted, that one with an unreadable drawing under a heading is refused, and the reason that's given.

@@ -98,7 +98,7 @@ fn is_step_number(before: Str, after: Str) -> Bool {
   word.equals_no_case_ascii("step") and after.get(0) is some('0'..='9')
 }
 
-// Whether `words[at]`, the "insert" in `line`, is just a remark on a row of a drawing.
+// Whether `words[at]`, the "insert" in `line`, is just written beside a row of a drawing.
 fn is_beside_drawing(line: Str, words: [Text], at: Int) -> Bool {
   // A heading's label is ignored, so part of a drawing mustn't be taken for one.
   if page.has_drawing(words[..at].join(" ")) { return true }
