@@ -91,22 +91,27 @@ An exit code that would be 0 is 4 if any file has something out of order, missin
 
 ## What's proved, and what's tested
 
-The proofs of grading begin with the trees that were read from the drawings, and end at the verdicts, the offered trees, the counts and the exit code. They rest on the definitions of a B-tree in src/definition.stet, and of an allowed insertion in src/allowed.stet and `Course.allows`. With an assignment, its tree counts as the drawing of a start that's left out.
+The proofs of grading begin with the headings and trees that were read from a file, and end at the verdicts, the offered trees and the exit code. Telling headings, remarks and drawings apart, reading the drawings and printing the report are only tested. So a step whose heading is taken for a remark is never checked as a step.
+
+The proofs rest on the definitions of a B-tree in src/definition.stet, and of an allowed insertion in src/allowed.stet and `Course.allows`. With an assignment, its tree counts as the drawing of a start that's left out.
 
 Proved, for any trees and settings:
 - **Every allowed split is accepted, and no other.** After a B-tree, a readable step with a stated key is correct if the course's insertion can give its tree, and is otherwise a mistake.
-- A step is only called correct if it keeps all the keys of the drawing before (or of the assigned tree, after an unreadable start) and adds exactly the stated one, its keys are in order, every box is within the course's limits with one child for each gap, and its leaves are at one depth. The starting tree is correct exactly when it's a readable B-tree, and the assigned one if there's an assignment. Any other readable start is a mistake.
+- A step is only called correct if it keeps all the keys of the drawing before (or of the assigned tree, after an unreadable start) and adds exactly the stated one, its keys are in order, every box is within the course's limits with one child for each gap, and its leaves are at one depth.
+- The starting tree is correct exactly when it's a readable B-tree, and the assigned one if there's an assignment. Any other readable start is a mistake.
 - A readable step is always a mistake if it lacks its stated key, a key of the last readable drawing before it, or a key stated since.
-- A step is "partly checked" exactly when it's a B-tree with a stated key and lacks none of those, but the drawing before it is unreadable, or isn't a B-tree. In that last case the stated key also has to be new, and the only change to the keys. But after an unreadable start, a first step that follows from the assigned tree is correct.
+- A step is "partly checked" exactly when it states a key, shows a B-tree, and one of these holds:
+  - The drawing before it is unreadable or missing, and the step lacks none of the keys that the rule above asks for. (But a first step that follows from the assigned tree is correct.)
+  - The drawing before it is readable but isn't a B-tree, and the only change to the keys is that the stated one is added.
 - A drawing that's found unreadable gets a drawing problem, and no mistake. Every step that's found in the file gets a verdict.
-- If a file's drawings are all correct, and a copy has the same headings and the same trees, except that some can't be read, the copy has no mistake.
+- Making some drawings of a correct file unreadable never earns a mistake, as long as its headings and its other drawings are read as before.
 - Of the faulty steps that have a stated key and follow a readable B-tree, the first is offered a tree, and so is the first that's a mistake. No other step is.
 - An offered tree comes from the previous one by the course's insertion, so it's a B-tree with the right keys, and it would pass. If the key was already there, it's the previous tree.
 - Once the command line is parsed, its settings are the ones that are used, and are refused only if no split could meet them. With `--split either`, an early split has to be able to.
 - An assignment is only accepted if its start is a readable B-tree, and its headings give one or more keys, none repeated or in that tree. If it's refused, there's no report, and the exit code is 2.
-- Given the keys that the steps state, no matching that keeps both orders is larger than the one that's chosen, and none as large has an earlier step. Each other key has the first step that states it, or is missing if none does, and just the steps that are left are extra.
+- As many steps as possible are matched to the assigned keys, keeping the order of both, and the earliest steps win a tie. Any other key is out of order at the first step that states it, or missing if none does. The steps that are left are extra. That each key and step then goes under the right count is only tested.
 - **Every assigned key is counted exactly once:** the counts other than extra add up to the number assigned. Nothing is out of order, missing or extra exactly when the steps state just the assigned keys, in order.
-- **No row of the gradebook begins with `=`, `+`, `-` or `@`,** even inside quotes, unless its name is the lone `-`.
+- **No name in the gradebook begins with `=`, `+`, `-` or `@`,** even inside quotes, apart from the lone `-`. A line break in a name is replaced, so that the rest can't begin a row of its own, but that isn't proved.
 - A student's file that can't be read, is larger than 1,000,000 bytes or has a zero byte is refused, and isn't graded or reported on. Every other file is graded, whichever were refused, unless the assignment is refused or writing a report fails.
 - With settings that are accepted, the exit code is 2 if a file is refused or writing the report fails. Otherwise it's 1 if any drawing is a mistake, 0 if every file has a step and all its drawings are correct, and else 3. With an assignment, that 0 is 4 unless every file's steps state just the assigned keys, in order. (A closed pipe stops the program before that, with 141.)
 
@@ -117,7 +122,7 @@ Only tested:
 - **That a remark in plain words changes nothing but line numbers,** and that labels in front of a right step's rows make it a drawing problem, never a mistake. Both are tried on generated files.
 - Parsing the command line, that each name opens its own file, the exit code for a wrong option, and the line that a refused file gets.
 - That a sound assignment is accepted, that one with an unreadable drawing under a heading is refused, and the reason that's given.
-- That each assigned key goes under the right count, the list above the summary, and the gradebook's text.
+- The list above the summary, and the gradebook's text.
 - That an offered tree keeps the allowed splits of a faulty drawing, and that it's printed so as to pass when it's copied in.
 - Which mistakes are listed for a step, and the report's words, marks and summary, including its sentence about each split.
 - That no file crashes the program, and its speed on very large ones.
