@@ -719,3 +719,35 @@ test "a teacher's remark still needs a #" with scenarios {
       == refusal(": line 1 has a drawing problem: this isn't part of a box or a line")
   })
 }
+
+test "a heading doesn't vanish when punctuation touches \"insert\"" with scenarios {
+  with_tool(() => {
+    write_file("comma.txt", "First,insert 10\n[99]\nThen insert 20\n[20 99]\n")
+    write_file(
+      "call.txt",
+      "[10]\ninsert 20\ntree.insert(30)  # it splits\n   [20]\n   /  \\\n[10]  [30]\n",
+    )
+    write_file(
+      "remarks.txt",
+      "[10]\nStep 1: Insert 20\n[10 20]\nNothing splits on this insert.  # 2 keys\n"
+        + "The box is full after inserting 20.\nNo need to reinsert 10.\n",
+    )
+    expect run_command("-k 2 --brief comma.txt call.txt remarks.txt") == CommandResult {
+      exit_code: 3,
+      stdout: "comma.txt: 0 of 1 step correct, 1 partly checked, a drawing problem in the starting tree\n"
+        + "call.txt: 0 of 1 step correct, 1 with a drawing problem\n"
+        + "remarks.txt: 1 of 1 step correct\n",
+    }
+  })
+}
+
+test "right work under such a heading is a drawing problem, and not a mistake" with scenarios {
+  with_tool(() => {
+    heading = each("Step 1.Insert 20", "Step 1\u{2014}insert 20", "Insert-20", "insert20")
+    expect run_against("[10]\ninsert 20\n", "-k 2 --brief", "{heading}\n[10 20]\n")
+      == CommandResult {
+        exit_code: 3,
+        stdout: "-: 0 of 1 assigned step correct, 1 missing, a drawing problem in the starting tree\n",
+      }
+  })
+}
