@@ -106,10 +106,10 @@ const plain_words: List<Text> = [
   "Start with 1 and 2.  # [9]",
 ]
 
-test "remarks in plain words change nothing but the line numbers" (pieces: List<Piece>, seed: u64) {
-  var rng = random.new(seed), text = if rng.below(2) == 0 { "start\n" } else { "" }
-  var root = tree.empty()
-  for key in shuffled_keys(rng.below(8), seed) {
+// Some steps in a student's style, mostly right, with a scribble before or after them.
+fn random_file(pieces: [Piece], edit rng: random.Rng) -> Text {
+  var root = tree.empty(), text = if rng.below(2) == 0 { "start\n" } else { "" }
+  for key in shuffled_keys(rng.below(8), rng.next()) {
     root = allowed_trees(root, key, course_of(2))[0]
     var drawn = sketch(if rng.below(4) == 0 { random_tree(edit rng, 1) } else { root }, edit rng)
     if rng.below(4) == 0 { drawn.smudge(edit rng) }
@@ -117,7 +117,12 @@ test "remarks in plain words change nothing but the line numbers" (pieces: List<
   }
 
   scribble = pieces.map(piece => piece.text).join("")
-  file = if rng.below(2) == 0 { "{text}{scribble}\n" } else { "{scribble}\n{text}" }
+  if rng.below(2) == 0 { "{text}{scribble}\n" } else { "{scribble}\n{text}" }
+}
+
+test "remarks in plain words change nothing but the line numbers" (pieces: List<Piece>, seed: u64) {
+  var rng = random.new(seed)
+  file = random_file(pieces, edit rng)
   var remarked = "", commented = ""
   for line in file.lines() + [""] {
     while rng.below(2) == 0 {
@@ -132,6 +137,49 @@ test "remarks in plain words change nothing but the line numbers" (pieces: List<
   expect report_on(remarked) == report_on(commented)
   expect without_line_numbers(grading.grade(remarked, course_of(2)))
     == without_line_numbers(grading.grade(file, course_of(2)))
+}
+
+// Neither letters nor digits. A # is left out, since it would begin a comment.
+const punctuation = " \t\u{a0}!\"$%&'()*+,-./:;<=>?@[\\]^_`\{|}~—：，。→│\u{200b}"
+
+fn random_text(alphabet: Str, most: Int, edit rng: random.Rng) -> Text {
+  chars = alphabet.char_list()
+  var text = ""
+  for _ in 0..rng.below(most + 1) { text.push_char(chars[rng.below(chars.size)]) }
+  text
+}
+
+fn one_of(choices: [Str], edit rng: random.Rng) -> Text { choices[rng.below(choices.size)] }
+
+// `file` with one more line, which has this number.
+fn with_line(file: Str, number: Int, line: Str) -> Text {
+  var all = file.lines()
+  all.insert(number - 1, line)
+  all.join("\n")
+}
+
+test "a line that ends with \"insert\" and a number begins a step, or is marked as a problem" (
+  pieces: List<Piece>,
+  seed: u64,
+) {
+  var rng = random.new(seed)
+  file = random_file(pieces, edit rng)
+  for _ in 0..10 {
+    line = [
+      one_of(["", "Q1", "First,", "Step #1.", "tree.", "Start-", "然后："], edit rng),
+      random_text(punctuation, 1, edit rng),
+      one_of(["insert", "Insert", "iNSERT"], edit rng),
+      random_text(punctuation, 2, edit rng),
+      one_of(["7", "020", "3.5", "1 2", "２０"], edit rng),
+      random_text(punctuation, 2, edit rng),
+      one_of(["", " # it splits"], edit rng),
+    ].join("")
+    number = 1 + rng.below(file.lines().size + 1)
+    printed = report_on(with_line(file, number, line)).lines()
+    is_step = printed.any(row => row.starts_with("Step ") and row.contains("(line {number}):"))
+    is_marked = printed.any(row => row.starts_with("  Drawing problem at line {number},"))
+    expect is_step != is_marked
+  }
 }
 
 test "the tree that's printed for a faulty step passes when it's copied in" (
