@@ -17,6 +17,7 @@
 10. Every assigned key is counted exactly once, so the counts other than extra add up to the number assigned.
 11. A remark in plain words, such as my name, changes nothing in my report but its line numbers.
 12. No name in the gradebook begins like a spreadsheet's formula, apart from the lone `-` for standard input.
+13. A line whose last word is `insert`, with a number after it, is never silently skipped outside a comment. It's a heading or a drawing problem.
 
 ## Other rules
 - A course has four settings: the most and the fewest keys in a box, when a box splits, and which key moves up. They come from the command line, so a student's file can't change them.
@@ -40,7 +41,8 @@
 - But if the text before `insert` begins like a line or a frame, or has brackets with no letter in them, the line is a row of a drawing, and its words are a drawing problem. So is one with a piece of a line after its last letter, as `insert -> / \` does, or that has any part of a drawing after an `insert` that touches a parenthesis, as `(insert 30) [10 30]` does. `insert 30 [10 30]` is a heading with no key.
 - Any white space may come before a remark, even a tab. A `start` that comes after a row or a step isn't a heading, so it's a remark.
 - Brackets with a letter between them, as in `Question 4 [5 pts]`, aren't a box, so they never make a row of a remark. Nor is a line above the heading `start` ever taken for a labeled row.
-- `insert` only counts as a word between spaces, colons and parentheses. So `Nothing splits on this insert.` is a remark, and `I insert it here.` is a heading with no key.
+- `Nothing splits on this insert.` is a remark, and `I insert it here.` is a heading with no key.
+- Where README.md tells a remark from other lines by a digit, it may be of any script, so `tree.insert(２０)` is a drawing problem.
 - In a heading, colons and parentheses count as spaces. One full stop after the key is ignored, even in `insert(30).`, but `insert 3.5` has no key.
 - A `#` between the word `step`, in any case, and a digit doesn't begin a comment, unless the line's comment has already begun. Any white space may come before that `#`, and none after it. `footstep` and `1step` aren't that word.
 - A heading without exactly one key, a step with no drawing and a file with no steps count as drawing problems.

@@ -56,7 +56,8 @@ Draw the starting tree, or nothing for an empty one. Then for each step write `i
 - A line that starts under a key, breaks off, forks, crosses another or is equally near two boxes is a drawing problem.
 
 A line that begins with a letter, of any alphabet and after any spaces, is a **remark**, as `Name: Ann Lee` and `No split is needed.` are. It's skipped like a comment wherever it stands, and the other lines keep their numbers. These aren't remarks:
-- The heading `start`, and any line with the word `insert`.
+- The heading `start`, and any line with the word `insert` between spaces, colons or parentheses.
+- Any other line whose last run of letters is `insert`, in any case, with a digit after it, as in `First,insert 10`, `tree.insert(20)` or `Insert-20`. Comments don't count. That's a drawing problem.
 - Words on a line that begins with anything else, as in `2. No split` or `[10] no split`.
 - A row of a drawing with a label in front, as in `Start: [10 20]`. That's a drawing problem, since the tree would be misread without it. A line is taken for one if it has a box with a key that the rest of the drawing lacks, or a frame's border, or if it's inside the drawing and has a `/`, `|` or `\` that doesn't follow a letter or a digit. So `The box [10 20 30] splits.` is a remark under a tree that has those keys.
 
@@ -119,6 +120,7 @@ Only tested:
 - **Reading the drawings, including which lines count as unclear.** Generated drawings in a student's style, with frames, any separators, uneven spacing and long, bent lines, have to be read as the tree that they show. Smudged ones, and every small scribble in a few places, have to be read or refused just as a separate, slow model says. Straight lines that cross have to be refused, unless they look just like two that run side by side.
 - That the definition of an allowed insertion is the one that courses mean. The grader is compared with a second model that lists every allowed tree, on generated runs with capacities of 2 to 6 and any settings.
 - Dividing a file at its headings, so that words beside a row never make a right step a mistake.
+- **That a line whose last word is `insert`, with a number after it, is a heading or a drawing problem.** Such lines are tried with any punctuation, anywhere in generated files.
 - **That a remark in plain words changes nothing but line numbers,** and that labels in front of a right step's rows make it a drawing problem, never a mistake. Both are tried on generated files.
 - Parsing the command line, that each name opens its own file, the exit code for a wrong option, and the line that a refused file gets.
 - That a sound assignment is accepted, that one with an unreadable drawing under a heading is refused, and the reason that's given.

@@ -56,7 +56,19 @@ fn is_remark(content: Str, words: [Text]) -> Bool {
   content.bytes.decode_char(0) is some((first, _))
     and unicode.is_letter(first)
     and not words.has("insert")
+    and not may_be_heading(content)
 }
+
+// Whether the last run of letters is "insert", and a digit follows, as in "tree.insert(20)". If
+// such a line were skipped, the drawing under it would be graded as the start, or as the step
+// before.
+fn may_be_heading(line: Str) -> Bool {
+  (lettered, tail) = unicode.split_suffix_where(line, c => not unicode.is_letter(c))
+  (_, word) = unicode.split_suffix_where(lettered, c => unicode.is_letter(c))
+  word.equals_no_case_ascii("insert") and has_digit(tail)
+}
+
+fn has_digit(text: Str) -> Bool { text.chars.any(c => unicode.is_digit(c)) }
 
 // Puts back the remarks that may be rows of the drawing with a label in front, as "Start: [10 20]"
 // is, so that they're a drawing problem. Otherwise what's left could be graded as the whole tree.

@@ -94,6 +94,14 @@ test "a line with the word \"insert\" is never a remark" {
   expect sections(each("I inserted 2.", "Nothing splits on this insert.")) == sections("")
 }
 
+test "a line whose last run of letters is \"insert\" is a row if a digit follows" {
+  row = each("tree.insert(20)", "  Insert-20", "1st,INSERT 2", "Q1insert2", "x.insert(２)")
+  expect sections("{row}  # it splits")[0].rows == [SourceRow { line: 1, text: row }]
+  for remark in ["Reinsert 2", "éinsert 2", "Q2.insert", "Q.insert  # 2", "Q.insert 2 here"] {
+    expect sections(remark) == sections("")
+  }
+}
+
 test "a heading may have a step number, parentheses or a full stop" {
   heading = each("Step #1: insert 30", "(insert 30)", "insert(30)", "Insert 30.")
   expect headings(heading) == [:start, :insert(30)]
