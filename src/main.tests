@@ -751,3 +751,20 @@ test "right work under such a heading is a drawing problem, and not a mistake" w
       }
   })
 }
+
+test "a labeled starting tree doesn't vanish" with scenarios {
+  with_tool(() => {
+    write_file("bare.txt", "Start: 10 20\ninsert 30\n[30]\n")
+    write_file("bars.txt", "Ann Lee\nStart: |10|\ninsert 20\n[10 20]\n")
+    write_file("typo.txt", "START [1O]\ninsert 20\n[10 20]\n")
+    write_file("empty.txt", "Start with an empty tree of order 3.\ninsert 20\n[20]\n")
+    write_file("drawn.txt", "Start: 1 key\n[10]\ninsert 20\n[10 20]\n")
+    unreadable = "0 of 1 step correct, 1 partly checked, a drawing problem in the starting tree"
+    files = "bare.txt bars.txt typo.txt empty.txt drawn.txt"
+    expect run_command("-k 2 --brief {files}") == CommandResult {
+      exit_code: 3,
+      stdout: "bare.txt: {unreadable}\nbars.txt: {unreadable}\ntypo.txt: {unreadable}\n"
+        + "empty.txt: 1 of 1 step correct\ndrawn.txt: 1 of 1 step correct\n",
+    }
+  })
+}
