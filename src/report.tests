@@ -182,6 +182,35 @@ test "a line that ends with \"insert\" and a number begins a step, or is marked 
   }
 }
 
+test "keys after the label \"start\" are an unreadable start, unless another is drawn" (seed: u64) {
+  var rng = random.new(seed)
+  labeled = [
+    one_of(["Start", "  start", "\tSTART"], edit rng),
+    random_text(punctuation, 2, edit rng),
+    one_of(["10", "10 20", "10|20", "10 and 20", "１０"], edit rng),
+    random_text(punctuation, 2, edit rng),
+  ].join("")
+
+  // The heading "start" may be above it or below it, as may remarks.
+  var above = copy plain_words + ["", "# Ann", "start"]
+  rng.shuffle(edit above)
+  above.truncate(rng.below(above.size + 1))
+  number = 1 + rng.below(above.size + 1)
+  opening = above.map(line => "{line}\n").join("")
+
+  for drawn in ["[30]", "  [20]\n  /  \\\n[10] [30]"] {
+    file = with_line("{opening}insert 30\n{drawn}", number, labeled)
+    expect report_on(file).contains("Drawing problem at line {number},")
+    expect summary_of(file)
+      == "0 of 1 step correct, 1 partly checked, a drawing problem in the starting tree"
+  }
+
+  // This start has every key that the punctuation could put in a box.
+  with_start = "{opening}   [10]\n   /  \\\n[-10] [20]\ninsert 30\n[30]"
+  expect report_on(with_line(with_start, number, labeled))
+    == report_on(with_line(with_start, number, "#"))
+}
+
 test "the tree that's printed for a faulty step passes when it's copied in" (
   plan: CoursePlan,
   seed: u64,
