@@ -40,7 +40,7 @@
 - A line with the word `insert` is a heading, as in `Step 2: Insert 30`. The first drawing may have the heading `start`.
 - But if the text before `insert` begins like a line or a frame, or has brackets with no letter in them, the line is a row of a drawing, and its words are a drawing problem. So is one with a piece of a line after its last letter, as `insert -> / \` does, or that has any part of a drawing after an `insert` that touches a parenthesis, as `(insert 30) [10 30]` does. `insert 30 [10 30]` is a heading with no key.
 - Any white space may come before a remark, even a tab. A `start` that comes after a row or a step isn't a heading, so it's a remark.
-- Brackets with a letter between them, as in `Question 4 [5 pts]`, aren't a box, so they never make a row of a remark. Nor is a line above the heading `start` ever taken for a labeled row.
+- Brackets with a letter between them, as in `Question 4 [5 pts]`, aren't a box, so they never make a row of a remark. Nor is a line above the heading `start` ever taken for a labeled row, though `Start: 10 20` is an unreadable start there too, if nothing is drawn under the heading.
 - `Nothing splits on this insert.` is a remark, and `I insert it here.` is a heading with no key.
 - Where README.md tells a remark from other lines by a digit, it may be of any script, so `tree.insert(２０)` is a drawing problem.
 - In a heading, colons and parentheses count as spaces. One full stop after the key is ignored, even in `insert(30).`, but `insert 3.5` has no key.

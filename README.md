@@ -60,6 +60,7 @@ A line that begins with a letter, of any alphabet and after any spaces, is a **r
 - Any other line whose last run of letters is `insert`, in any case, with a digit after it, as in `First,insert 10`, `tree.insert(20)` or `Insert-20`. Comments don't count. That's a drawing problem.
 - Words on a line that begins with anything else, as in `2. No split` or `[10] no split`.
 - A row of a drawing with a label in front, as in `Start: [10 20]`. That's a drawing problem, since the tree would be misread without it. A line is taken for one if it has a box with a key that the rest of the drawing lacks, or a frame's border, or if it's inside the drawing and has a `/`, `|` or `\` that doesn't follow a letter or a digit. So `The box [10 20 30] splits.` is a remark under a tree that has those keys.
+- Where no starting tree is otherwise drawn, a line above the first step that begins with `start`, in any case, and has a digit before any further letter, as `Start: 10 20` does. That's an unreadable start. `Start with an empty tree of order 3.` is a remark.
 
 A readable step that follows an unreadable or missing drawing, or whose heading has no key, still has to hold every key of the last readable drawing, and every key stated since. Its splits, and any extra or restated keys, stay unchecked.
 
@@ -122,6 +123,7 @@ Only tested:
 - Dividing a file at its headings, so that words beside a row never make a right step a mistake.
 - **That a line whose last word is `insert`, with a number after it, is a heading or a drawing problem.** Such lines are tried with any punctuation, anywhere in generated files.
 - **That a remark in plain words changes nothing but line numbers,** and that labels in front of a right step's rows make it a drawing problem, never a mistake. Both are tried on generated files.
+- That keys after the label `start` are an unreadable start, however they're punctuated, unless another is drawn.
 - Parsing the command line, that each name opens its own file, the exit code for a wrong option, and the line that a refused file gets.
 - That a sound assignment is accepted, that one with an unreadable drawing under a heading is refused, and the reason that's given.
 - The list above the summary, and the gradebook's text.

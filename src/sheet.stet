@@ -38,7 +38,6 @@ pub fn sections(text: Str, author: Author = :student) -> List<Section> {
       current = Section { heading: :insert(key), line: index + 1, rows: [] }
     } else if words == ["start"] and done.is_empty() and current.rows.is_empty() {
       current.line = index + 1
-      remarks.clear()
     } else {
       row = SourceRow { line: index + 1, text: before_comment.trim_end() }
       if author is :student and is_remark(content, words) {
@@ -79,6 +78,8 @@ fn with_labeled_rows(take section: Section, remarks: [SourceRow]) -> Section {
   drawn = Set.of(section.rows.flat_map(row => page.numbers(row.text)))
   var rows = copy section.rows, with_strokes = List<SourceRow>()
   for remark in remarks {
+    if remark.line < section.line { continue }  // It's above the heading "start".
+
     if page.has_border(remark.text)
         or page.boxed_numbers(remark.text).any(key => not drawn.has(key)) {
       rows.push(remark)
@@ -87,11 +88,23 @@ fn with_labeled_rows(take section: Section, remarks: [SourceRow]) -> Section {
     }
   }
 
+  // Without these, the start would count as left out.
+  if section.heading is :start and rows.is_empty() {
+    return Section { ..section, rows: remarks.filter(remark => is_labeled_start(remark.text)) }
+  }
+
   // A row of lines has part of the drawing above it and below it, unlike "Ann Lee | CS 101".
   lines = rows.map(row => row.line)
   (some(top), some(bottom)) = (lines.min(), lines.max()) else return section
   rows.append(with_strokes.filter(remark => top < remark.line < bottom))
   Section { ..section, rows: rows.sorted_by(row => row.line) }
+}
+
+// Whether a line begins with "start", and has a digit before any further letter.
+fn is_labeled_start(line: Str) -> Bool {
+  (word, rest) = unicode.split_prefix_where(unicode.trim(line), c => unicode.is_letter(c))
+  (unlettered, _) = unicode.split_prefix_where(rest, c => not unicode.is_letter(c))
+  word.equals_no_case_ascii("start") and has_digit(unlettered)
 }
 
 // Any # begins a comment, except the one in "Step #1".

@@ -88,6 +88,13 @@ test "nothing above the heading \"start\" is a labeled row" {
   expect sections("Ann Lee [12345]\nstart\n[1]") == sections("\nstart\n[1]")
 }
 
+test "a line with a digit after \"start\" is a row only where the start has no other" {
+  expect row_lines("Start: 1\nAnn\nstart\nstart2\ninsert 3\nStart: 3") == [1, 4]
+  expect row_lines("Start: 1") == [1]
+  expect row_lines("Start: 1\n{each("[]", "Tree: [2]")}\nStart: 3") == [2]
+  expect row_lines(each("Starting: 1", "Start at 1", "Restart: 1", "Start.  # 1", "Tree: 1")) == []
+}
+
 test "a line with the word \"insert\" is never a remark" {
   expect headings("I insert it here.") == [:start, :insert(none)]
   expect sections("Into [1] insert 2")[0].rows.size == 1
