@@ -768,3 +768,37 @@ test "a labeled starting tree doesn't vanish" with scenarios {
     }
   })
 }
+
+fn is_wrong_option(result: CommandResult, message: Str) -> Bool {
+  result.exit_code == 2 and result.stdout == "" and result.stderr.contains(message)
+}
+
+test "a file's name can't replace the assignment" with scenarios {
+  with_tool(() => {
+    write_file("ann.txt", "insert 5\n[5]\n")
+    write_file("--assignment=ann.txt", "insert 20\n[10 20]\n")
+    result = run_against("[10]\ninsert 20\n", "-k 2 --csv --assignment=ann.txt ann.txt")
+    expect is_wrong_option(result, "--assignment was given twice")
+  })
+}
+
+test "no option may be given twice, in any spelling" with scenarios {
+  spellings: List<Str> = each(
+    ["-k 3", "-k4", "--max-keys 3", "--max-keys=4"],
+    ["--min-keys 1", "--min-keys=1"],
+    ["--split overflow", "--split=early"],
+    ["--promote middle", "--promote=any"],
+    ["--assignment good", "--assignment=wrong"],
+    ["--brief"],
+    ["--csv"],
+  )
+  others = ["-k 3", "--assignment good"].filter(option => not spellings.has(option)).join(" ")
+  with_tool(() => {
+    for first in spellings {
+      expect exit_code("{others} {first} good") == 0
+      for second in spellings {
+        expect is_wrong_option(run_command("{others} {first} good {second}"), "was given twice")
+      }
+    }
+  })
+}
