@@ -50,6 +50,7 @@
 - Files are read as UTF-8, with LF or CR LF line endings. A byte that isn't UTF-8 is only a drawing problem, unless it's zero. A file that's too large is refused for that, whatever is in it.
 - A drawing of more than 64 levels, which can't be a B-tree, is a drawing problem.
 - An early split needs boxes of at least 3 keys. With `--split either`, the minimum is that of an early split, so `-k 4` lets a box have one key, and `-k 4 --min-keys 2` and `-k 2` are refused.
+- An option is wrong the second time even with the same value, and so is a flag. `--help` is answered as soon as it's met, whatever follows it.
 - With several files, the exit code is the first of 2, 1, 3, 4 and 0 that applies to any. A file with no steps gets 3 with an assignment too, and an extra step's drawing counts like any other.
 - An assignment with several faults is refused for the first in the file. The line that's given is the heading's, that of a drawing's first problem, or the first of a start that isn't a B-tree. `--assignment -` is a wrong option.
 - A `start` heading with nothing under it leaves the starting tree out, so the assigned one stands in for it, as the last readable drawing too. `[]` is a drawing of the empty tree.

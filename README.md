@@ -22,6 +22,8 @@ Part of that report:
 
 `^` marks a mistake in the algorithm, and `?` a drawing problem. Name several files to grade a class, with `--brief` for one line each, or none to read standard input. The exit code is 0 if all is correct, 1 for a mistake, 3 for drawing problems alone, and 2 for a wrong option or a file that can't be read.
 
+**Write `--` before students' file names,** as in `treegrade -k 2 --assignment ../set.txt --csv -- *`. Otherwise a name such as `--promote=any` can be taken for an option. Giving an option twice, in any spelling, is a wrong option, and nothing is graded.
+
 A file is refused if it's larger than 1,000,000 bytes, or has a zero byte in it, as photos, word-processor files and UTF-16 text do. That goes for standard input too. Like a file that can't be read, a refused one gets one line on standard error and no report, the other files are still graded, and the exit code is 2.
 
 ## The course's settings

@@ -17,6 +17,7 @@ type MinKeys = Int where it >= 1, "has to be at least 1"
 // Grades text drawings of B-tree insertions, where a drawing follows each "insert KEY" line.
 // Exit codes: 0 all correct, 1 a mistake, 3 only drawing problems, 4 correct but not the assigned
 // steps, 2 a wrong option or file.
+// Write -- before students' file names, or a name can be taken for an option.
 data Options {
   files: List<cli.FileOrDash>,  // students' files, or else standard input
   max_keys: MaxKeys,  // the most keys in a box
@@ -45,6 +46,27 @@ table Outcome     | exit_code: u8 {
   drawing_problem | 3
   mistake         | 1
   error           | 2
+}
+
+// No option may be given twice, or a student's file name could override what the teacher gave.
+fn read_options() -> Options {
+  options = cli.read<Options>("treegrade", reject_repeats: true)
+  if repeated_flag() is some(flag) {
+    fail cli.invalid("treegrade", "{system.unquoted_line(flag)} was given twice")
+  }
+
+  options
+}
+
+// `reject_repeats` only covers the options that take a value.
+fn repeated_flag() -> Text? {
+  var seen = Set<Text>()
+  for argument in Env.args() {
+    if argument == "--" { break }
+    if argument.starts_with("--") and not seen.add("{argument}") { return "{argument}" }
+  }
+
+  none
 }
 
 fn course_from(options: Options) -> Course {
@@ -249,7 +271,8 @@ fn main() -> u8 {
     }
   }
 
-  claim cli.read<Options> failed _ or course_from called
+  claim cli.read<Options> failed _ or repeated_flag returned some(_) or course_from called
+  claim if read_options failed _ { io.with_stdout never called }
   claim after course_from(_) returned _ { grade_files called or read_assignment returned none }
   claim if read_assignment returned none { result == 2 and io.with_stdout never called }
   claim if grade_files called {
@@ -260,7 +283,7 @@ fn main() -> u8 {
     }
   }
 
-  options = cli.read<Options>("treegrade") catch e { return cli.report(e) }
+  options = read_options() catch e { return cli.report(e) }
   course = course_from(options) catch e { return cli.report(e) }
   var assigned: Assignment? = none
   if options.assignment is some(file) {

@@ -782,6 +782,16 @@ test "a file's name can't replace the assignment" with scenarios {
   })
 }
 
+test "a repeated flag is named, unless it's a file's name after --" with scenarios {
+  with_tool(() => {
+    expect is_wrong_option(run_command("-k 2 --brief --brief good"), ": --brief was given twice")
+
+    write_file("--brief", "insert 1\n[1]")
+    expect run_command("-k 2 --brief -- --brief")
+      == CommandResult { stdout: "--brief: 1 of 1 step correct\n" }
+  })
+}
+
 test "no option may be given twice, in any spelling" with scenarios {
   spellings: List<Str> = each(
     ["-k 3", "-k4", "--max-keys 3", "--max-keys=4"],
