@@ -812,3 +812,11 @@ test "no option may be given twice, in any spelling" with scenarios {
     }
   })
 }
+
+test "standard input can't be named twice" with scenarios {
+  with_tool(() => {
+    files = each("- -", "- good -", "- -- -", "-- - - -")
+    result = run_command("-k 2 --brief {files}", input: "insert 1\n[1]\n")
+    expect is_wrong_option(result, "- was given twice")
+  })
+}
