@@ -271,6 +271,9 @@ fn main() -> u8 {
     }
   }
 
+  // Standard input is read only once, since a second read would get just what the first had left.
+  claim io.reader_or_stdin(none).calls.size <= 1
+
   claim cli.read<Options> failed _ or repeated_flag returned some(_) or course_from called
   claim if read_options failed _ { io.with_stdout never called }
   claim after course_from(_) returned _ { grade_files called or read_assignment returned none }
