@@ -22,7 +22,7 @@ Part of that report:
 
 `^` marks a mistake in the algorithm, and `?` a drawing problem. Name several files to grade a class, with `--brief` for one line each, or none to read standard input. The exit code is 0 if all is correct, 1 for a mistake, 3 for drawing problems alone, and 2 for a wrong option or a file that can't be read.
 
-**Write `--` before students' file names,** as in `treegrade -k 2 --assignment ../set.txt --csv -- *`. Otherwise a name such as `--promote=any` can be taken for an option. Giving an option twice, in any spelling, is a wrong option, and nothing is graded.
+**Write `--` before students' file names,** as in `treegrade -k 2 --assignment ../set.txt --csv -- *`. Otherwise a name such as `--promote=any` can be taken for an option. Giving an option twice, in any spelling, is a wrong option, and so is naming `-`, which is standard input, twice. Then nothing is graded.
 
 A file is refused if it's larger than 1,000,000 bytes, or has a zero byte in it, as photos, word-processor files and UTF-16 text do. That goes for standard input too. Like a file that can't be read, a refused one gets one line on standard error and no report, the other files are still graded, and the exit code is 2.
 
@@ -117,6 +117,7 @@ Proved, for any trees and settings:
 - **Every assigned key is counted exactly once:** the counts other than extra add up to the number assigned. Nothing is out of order, missing or extra exactly when the steps state just the assigned keys, in order.
 - **No name in the gradebook begins with `=`, `+`, `-` or `@`,** even inside quotes, apart from the lone `-`. A line break in a name is replaced, so that the rest can't begin a row of its own, but that isn't proved.
 - A student's file that can't be read, is larger than 1,000,000 bytes or has a zero byte is refused, and isn't graded or reported on. Every other file is graded, whichever were refused, unless the assignment is refused or writing a report fails.
+- Standard input is opened at most once in a run, unless it's also named by a path such as /dev/stdin.
 - With settings that are accepted, the exit code is 2 if a file is refused or writing the report fails. Otherwise it's 1 if any drawing is a mistake, 0 if every file has a step and all its drawings are correct, and else 3. With an assignment, that 0 is 4 unless every file's steps state just the assigned keys, in order. (A closed pipe stops the program before that, with 141.)
 
 Only tested:
@@ -126,7 +127,7 @@ Only tested:
 - **That a line whose last word is `insert`, with a number after it, is a heading or a drawing problem.** Such lines are tried with any punctuation, anywhere in generated files.
 - **That a remark in plain words changes nothing but line numbers,** and that labels in front of a right step's rows make it a drawing problem, never a mistake. Both are tried on generated files.
 - That keys after the label `start` are an unreadable start, however they're punctuated, unless another is drawn.
-- Parsing the command line, that each name opens its own file, the exit code for a wrong option, and the line that a refused file gets.
+- Parsing the command line, that no option can be given twice, that each name opens its own file, the exit code for a wrong option, and the line that a refused file gets.
 - That a sound assignment is accepted, that one with an unreadable drawing under a heading is refused, and the reason that's given.
 - The list above the summary, and the gradebook's text.
 - That an offered tree keeps the allowed splits of a faulty drawing, and that it's printed so as to pass when it's copied in.

@@ -28,7 +28,9 @@ data Options {
   brief: Bool,  // print only one line for each file
   assignment: cli.File?,  // the starting tree and the keys that were set, written like homework
   csv: Bool,  // print only a gradebook, with a row for each file
-} where not csv or assignment is not none, "--csv needs --assignment"
+}
+  where not csv or assignment is not none, "--csv needs --assignment",
+    files.count(file => file.path() is none) <= 1, "- was given twice"
 
 Options is cli.Cli {
   files as "FILE",
@@ -242,11 +244,16 @@ fn grade_files(options: Options, course: Course, assigned: Assignment?) -> Outco
   claim fails == io.with_stdout failed _
   claim if succeeds { grade_file.calls.size == max(options.files.size, 1) }
 
+  claim io.reader_or_stdin(none).calls.size <= 1
+
   if options.csv { io.with_stdout(print => print(report.gradebook_header)) }
   if options.files.is_empty() { return grade_file(none, "-", course, assigned, options) }
 
   var highest = Outcome.all_correct
-  for file in options.files {
+  for at, file in options.files {
+    invariant io.reader_or_stdin(none).calls.size
+      <= options.files[..at].count(done => done.path() is none)
+
     outcome = grade_file(file.path(), file.text(), course, assigned, options)
     if Int(outcome) > Int(highest) { highest = outcome }
   }
