@@ -820,3 +820,43 @@ test "standard input can't be named twice" with scenarios {
     expect is_wrong_option(result, "- was given twice")
   })
 }
+
+// Files that do the one assigned step, 30 into [10 20], and some more.
+fn write_extra_steps() {
+  step_60 = "insert 60\n   __[20 40]_\n  /     |    \\\n[10]  [30]  [50 60]\n"
+  write_file("dodge.txt", "insert\n[]\ninsert 30\n[30]\n")
+  write_file("keen.txt", "{step_30}{step_40}")
+  write_file("smudged.txt", "{step_30}insert 40\n[10 x]\n{step_50}{step_60}")
+  write_file("other.txt", "[10]\ninsert 30\n[10 30]\ninsert 40\n[10 30 40]\n")
+}
+
+test "the gradebook counts the extra steps that aren't correct" with scenarios {
+  with_tool(() => {
+    write_extra_steps()
+    write_file("--assignment=keen.txt", step_30)
+    files = "dodge.txt keen.txt smudged.txt other.txt --assignment=keen.txt"
+    expect run_against("[10 20]\ninsert 30\n", "-k 2 --csv -- {files}") == CommandResult {
+      exit_code: 1,
+      stdout: header
+        + "dodge.txt,1,1,0,0,0,0,0,1,correct,1\n"
+        + "keen.txt,1,1,0,0,0,0,0,1,correct,0\n"
+        + "smudged.txt,1,1,0,0,0,0,0,3,correct,2\n"
+        + "other.txt,1,1,0,0,0,0,0,1,mistake,1\n"
+        + "./--assignment=keen.txt,1,1,0,0,0,0,0,0,correct,0\n",
+    }
+  })
+}
+
+test "the summary counts the extra steps that aren't correct" with scenarios {
+  with_tool(() => {
+    write_extra_steps()
+    files = "dodge.txt keen.txt smudged.txt other.txt"
+    expect run_against("[10 20]\ninsert 30\n", "-k 2 --brief {files}") == CommandResult {
+      exit_code: 1,
+      stdout: "dodge.txt: 1 of 1 assigned step correct, 1 extra (1 not correct)\n"
+        + "keen.txt: 1 of 1 assigned step correct, 1 extra\n"
+        + "smudged.txt: 1 of 1 assigned step correct, 3 extra (2 not correct)\n"
+        + "other.txt: 1 of 1 assigned step correct, 1 extra (1 not correct), a mistake in the starting tree\n",
+    }
+  })
+}
