@@ -17,6 +17,11 @@ pub spec fn states_just(results: [Graded], keys: [Int]) -> Bool {
     and every at, key in keys { results[at + 1].section.heading == :insert(some(key)) }
 }
 
+// The file's row of the gradebook shows no fault.
+spec fn looks_clean(start: Verdict, tally: Tally) -> Bool {
+  start is :correct and tally.count(:correct) == tally.keys.size
+}
+
 pub fn of(results: [Graded], assigned: Assignment) -> Tally {
   // Every assigned key is counted exactly once.
   claim result.keys == assigned.keys
@@ -28,6 +33,11 @@ pub fn of(results: [Graded], assigned: Assignment) -> Tally {
       + result.missing
     == assigned.keys.size
   claim result.is_all_matched() == states_just(results, assigned.keys)
+
+  // No faulty drawing can hide behind a clean row.
+  claim if looks_clean(results[0].verdict, result) {
+    every graded in results { graded.verdict is :correct }
+  }
 
   steps = results[1..]
   matched = matching.match_steps(assigned.keys, steps.map(graded => stated_key(graded)))
