@@ -18,6 +18,7 @@
 11. A remark in plain words, such as my name, changes nothing in my report but its line numbers.
 12. No name in the gradebook begins like a spreadsheet's formula, apart from the lone `-` for standard input.
 13. A line whose last word is `insert`, with a number after it, is never silently skipped outside a comment. It's a heading or a drawing problem.
+14. My gradebook row shows a correct start, every assigned key correct and 0 under `extra_not_correct` only if every drawing in my file is correct.
 
 ## Other rules
 - A course has four settings: the most and the fewest keys in a box, when a box splits, and which key moves up. They come from the command line, so a student's file can't change them.

@@ -86,12 +86,12 @@ As many steps as possible are matched to the assigned keys, keeping the order of
     Extra: step 3 (line 10).
     ann.txt: 1 of 3 assigned steps correct, 1 out of order, 1 missing, 1 extra
 
-An exit code that would be 0 is 4 if any file has something out of order, missing or extra.
+If any extra steps have a verdict other than correct, the summary says how many, as in `2 extra (1 not correct)`. An exit code that would be 0 is 4 if any file has something out of order, missing or extra.
 
-`--csv` needs an assignment, and prints only a gradebook, with a row for each file that's graded. `start` is `correct` (also if it's left out), `mistake` or `drawing problem`. A file's name that begins with `=`, `+`, `-` or `@` gets `./` in front, so that a spreadsheet doesn't take it for a formula. Standard input is still `-`.
+`--csv` needs an assignment, and prints only a gradebook, with a row for each file that's graded. `start` is `correct` (also if it's left out), `mistake` or `drawing problem`. `extra_not_correct` counts the extra steps that have any verdict but correct. A file's name that begins with `=`, `+`, `-` or `@` gets `./` in front, so that a spreadsheet doesn't take it for a formula. Standard input is still `-`.
 
-    file,assigned,correct,mistake,drawing_problem,partly_checked,out_of_order,missing,extra,start
-    ann.txt,3,1,0,0,0,1,1,1,correct
+    file,assigned,correct,mistake,drawing_problem,partly_checked,out_of_order,missing,extra,start,extra_not_correct
+    ann.txt,3,1,0,0,0,1,1,1,correct,0
 
 ## What's proved, and what's tested
 
@@ -115,6 +115,7 @@ Proved, for any trees and settings:
 - An assignment is only accepted if its start is a readable B-tree, and its headings give one or more keys, none repeated or in that tree. If it's refused, there's no report, and the exit code is 2.
 - As many steps as possible are matched to the assigned keys, keeping the order of both, and the earliest steps win a tie. Any other key is out of order at the first step that states it, or missing if none does. The steps that are left are extra. That each key and step then goes under the right count is only tested.
 - **Every assigned key is counted exactly once:** the counts other than extra add up to the number assigned. Nothing is out of order, missing or extra exactly when the steps state just the assigned keys, in order.
+- **A file is only counted as having a correct start, every assigned key correct and 0 under `extra_not_correct` if every drawing that was found in it is correct.** Printing those counts in its row is only tested.
 - **No name in the gradebook begins with `=`, `+`, `-` or `@`,** even inside quotes, apart from the lone `-`. A line break in a name is replaced, so that the rest can't begin a row of its own, but that isn't proved.
 - A student's file that can't be read, is larger than 1,000,000 bytes or has a zero byte is refused, and isn't graded or reported on. Every other file is graded, whichever were refused, unless the assignment is refused or writing a report fails.
 - Standard input is opened at most once in a run, unless it's also named by a path such as /dev/stdin.

@@ -505,7 +505,8 @@ test "a right run exits with 0 only if it's the assigned one, whatever its split
 }
 
 const header =
-  "file,assigned,correct,mistake,drawing_problem,partly_checked,out_of_order,missing,extra,start\n"
+  "file,assigned,correct,mistake,drawing_problem,partly_checked,out_of_order,missing,extra,start,"
+    + "extra_not_correct\n"
 
 test "the gradebook has a row for each file that's graded" with scenarios {
   with_tool(() => {
@@ -522,11 +523,11 @@ test "the gradebook has a row for each file that's graded" with scenarios {
     expect run_against(three_keys, "-k 2 --csv {each("", "--brief")} {files}") == CommandResult {
       exit_code: 2,
       stdout: header
-        + "\"named, right.txt\",3,3,0,0,0,0,0,0,correct\n"
-        + "named.txt,3,0,1,0,0,0,2,0,correct\n"
-        + "smudged.txt,3,0,1,1,0,0,1,0,correct\n"
-        + "keyless.txt,3,2,0,0,0,0,1,1,correct\n"
-        + "blank.txt,3,0,0,0,0,0,3,0,correct\n",
+        + "\"named, right.txt\",3,3,0,0,0,0,0,0,correct,0\n"
+        + "named.txt,3,0,1,0,0,0,2,0,correct,0\n"
+        + "smudged.txt,3,0,1,1,0,0,1,0,correct,0\n"
+        + "keyless.txt,3,2,0,0,0,0,1,1,correct,1\n"
+        + "blank.txt,3,0,0,0,0,0,3,0,correct,0\n",
       stderr: "treegrade: \"photo.txt\" isn't UTF-8 text\n",
     }
   })
@@ -539,8 +540,8 @@ test "the gradebook shows an unreadable start, and a step that's partly checked"
     expect run_against(three_keys, "-k 2 --csv right.txt partly.txt") == CommandResult {
       exit_code: 3,
       stdout: header
-        + "right.txt,3,3,0,0,0,0,0,0,drawing problem\n"
-        + "partly.txt,3,0,0,0,1,0,2,0,drawing problem\n",
+        + "right.txt,3,3,0,0,0,0,0,0,drawing problem,0\n"
+        + "partly.txt,3,0,0,0,1,0,2,0,drawing problem,0\n",
     }
   })
 }
@@ -548,7 +549,7 @@ test "the gradebook shows an unreadable start, and a step that's partly checked"
 test "the gradebook has its header, unless the assignment is refused" with scenarios {
   with_tool(() => {
     expect run_against("insert 1\ninsert 2", "-k 2 --csv", "insert 2\n[2]\ninsert 1\n[1 2]")
-      == CommandResult { exit_code: 4, stdout: "{header}-,2,1,0,0,0,1,0,0,correct\n" }
+      == CommandResult { exit_code: 4, stdout: "{header}-,2,1,0,0,0,1,0,0,correct,0\n" }
     expect run_against(three_keys, "-k 2 --csv missing").stdout == header
     expect run_against("[10 20]\ninsert 30\ninsert 20\n", "-k 2 --csv", step_30)
       == refusal(": line 3 inserts 20, which is in the starting tree")
@@ -559,7 +560,7 @@ test "a name like a formula is changed in the gradebook, and nowhere else" with 
   with_tool(() => {
     write_file("-1.txt", "insert 1\n[1]")
     expect run_against("insert 1", "-k 2 --csv -- -1.txt -", "insert 1\n[1]") == CommandResult {
-      stdout: "{header}./-1.txt,1,1,0,0,0,0,0,0,correct\n-,1,1,0,0,0,0,0,0,correct\n",
+      stdout: "{header}./-1.txt,1,1,0,0,0,0,0,0,correct,0\n-,1,1,0,0,0,0,0,0,correct,0\n",
     }
 
     report = run_against("insert 1", "-k 2 -- -1.txt -1.txt").stdout
@@ -704,11 +705,11 @@ test "a class with remarks and odd names gets its gradebook" with scenarios {
     files = "=1+1.txt '@bo, b.txt' +cy.txt a=b.txt -"
     expect run_against("[10 20]\ninsert 30\n", "-k 2 --csv {files}", step_30) == CommandResult {
       stdout: header
-        + "./=1+1.txt,1,1,0,0,0,0,0,0,correct\n"
-        + "\"./@bo, b.txt\",1,1,0,0,0,0,0,0,correct\n"
-        + "./+cy.txt,1,1,0,0,0,0,0,0,correct\n"
-        + "a=b.txt,1,1,0,0,0,0,0,0,correct\n"
-        + "-,1,1,0,0,0,0,0,0,correct\n",
+        + "./=1+1.txt,1,1,0,0,0,0,0,0,correct,0\n"
+        + "\"./@bo, b.txt\",1,1,0,0,0,0,0,0,correct,0\n"
+        + "./+cy.txt,1,1,0,0,0,0,0,0,correct,0\n"
+        + "a=b.txt,1,1,0,0,0,0,0,0,correct,0\n"
+        + "-,1,1,0,0,0,0,0,0,correct,0\n",
     }
   })
 }

@@ -143,7 +143,12 @@ fn assigned_counts(tally: Tally) -> List<Text> {
   }
 
   if tally.missing > 0 { parts.push("{tally.missing.with_commas()} missing") }
-  if tally.extra() > 0 { parts.push("{tally.extra().with_commas()} extra") }
+  if tally.extra() > 0 {
+    faulty = tally.extra_not_correct
+    aside = if faulty > 0 { " ({faulty.with_commas()} not correct)" } else { "" }
+    parts.push("{tally.extra().with_commas()} extra{aside}")
+  }
+
   parts
 }
 
@@ -162,7 +167,8 @@ fn verdict_counts(verdicts: [Verdict], out_of: Str) -> List<Text> {
 }
 
 pub const gradebook_header =
-  "file,assigned,correct,mistake,drawing_problem,partly_checked,out_of_order,missing,extra,start\n"
+  "file,assigned,correct,mistake,drawing_problem,partly_checked,out_of_order,missing,extra,start,"
+    + "extra_not_correct\n"
 
 // A spreadsheet takes off a cell's quotes before it looks for a formula.
 spec fn begins_like_formula(row: [u8]) -> Bool {
@@ -188,7 +194,8 @@ pub fn gradebook_row(name: Str, results: [Graded], tally: Tally) -> Text {
     tally.extra(),
   ]
   cell = csv_cell(without_formula(name))
-  "{cell},{counts.map(count => "{count}").join(",")},{verdict_text(results[0].verdict)}\n"
+  start = verdict_text(results[0].verdict)
+  "{cell},{counts.map(count => "{count}").join(",")},{start},{tally.extra_not_correct}\n"
 }
 
 // Students name their own files, and a spreadsheet would run some names. "-" is standard input.

@@ -9,6 +9,7 @@ pub data Tally {
   verdicts: List<Verdict>,  // the matched steps' verdicts
   out_of_order: Int,
   missing: Int,
+  extra_not_correct: Int,
 }
 
 // The file's steps state these keys, in this order, and no others.
@@ -19,7 +20,7 @@ pub spec fn states_just(results: [Graded], keys: [Int]) -> Bool {
 
 // The file's row of the gradebook shows no fault.
 spec fn looks_clean(start: Verdict, tally: Tally) -> Bool {
-  start is :correct and tally.count(:correct) == tally.keys.size
+  start is :correct and tally.count(:correct) == tally.keys.size and tally.extra_not_correct == 0
 }
 
 pub fn of(results: [Graded], assigned: Assignment) -> Tally {
@@ -46,6 +47,9 @@ pub fn of(results: [Graded], assigned: Assignment) -> Tally {
     invariant out_of_order >= 0 and missing >= 0 and verdicts.size + out_of_order + missing == at
     invariant (out_of_order + missing == 0)
       == every done in 0..at { matched.standings[done] is :matched(_) }
+    invariant every done in 0..at {
+      if matched.standings[done] is :matched(step) { verdicts.has(steps[step].verdict) }
+    }
 
     match standing {
       :matched(step) => verdicts.push(steps[step].verdict)
@@ -54,7 +58,15 @@ pub fn of(results: [Graded], assigned: Assignment) -> Tally {
     }
   }
 
-  Tally { keys: assigned.keys, matching: matched, verdicts, out_of_order, missing }
+  extra_not_correct = matched.extra.count(step => steps[step].verdict is not :correct)
+  Tally {
+    keys: assigned.keys,
+    matching: matched,
+    verdicts,
+    out_of_order,
+    missing,
+    extra_not_correct,
+  }
 }
 
 fn stated_key(graded: Graded) -> Int? {

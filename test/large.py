@@ -96,14 +96,14 @@ def headings(keys):
 # As many assigned keys as fit, stated in order, backward, in swapped pairs, and one over and over.
 count = 77_000
 for keys, counts in [
-    (range(count), f"{count},0,0,0,0"),
-    (reversed(range(count)), f"1,0,{count - 1},0,0"),
-    ((key ^ 1 for key in range(count)), f"{count // 2},0,{count // 2},0,0"),
-    ([5] * 111_000, f"1,0,0,{count - 1},110999"),
+    (range(count), f"{count},0,0,0,0,correct,0"),
+    (reversed(range(count)), f"1,0,{count - 1},0,0,correct,0"),
+    ((key ^ 1 for key in range(count)), f"{count // 2},0,{count // 2},0,0,correct,0"),
+    ([5] * 111_000, f"1,0,0,{count - 1},110999,correct,110999"),
 ]:
     text = headings(keys)
     gradebook = grade_against(headings(range(count)), text, 2, 3, "--csv")
-    assert gradebook.endswith(f"\n-,{count},0,0,{counts},correct\n"), gradebook
+    assert gradebook.endswith(f"\n-,{count},0,0,{counts}\n"), gradebook
     assert f"0 of {count:,} assigned steps" in grade_against(headings(range(count)), text, 2, 3)
 
 # A very large assigned tree, which is left out or unreadable, before very many steps.
