@@ -272,6 +272,10 @@ test "labels in front of any rows of a right step never make it a mistake" (
   }
 }
 
+test "a line that looks blank doesn't put the remark above it inside the drawing" {
+  expect verdicts("[10]\ninsert 20\n[10 20]\nAnn Lee | CS 101\n\u{a0}\n") == "correct correct"
+}
+
 test "a mistyped heading is a remark, so its drawing joins the step before" {
   expect verdicts("insert 1\n[1]\nnow add 2\n[1 2]") == "correct drawing_problem*"
   expect verdicts("insert 1\nnow add 2\n[1 2]") == "correct mistake*"
