@@ -84,6 +84,16 @@ test "a stroke makes a row of a remark only inside a drawing" {
   expect row_lines("[2]\n{each("and/or", "w/ room", "Date: 1/8", "Name: ___")}\n[1]") == [1, 3]
 }
 
+test "no kind of white space around a drawing makes a row of a remark" {
+  for code in 1..=0x3000 {
+    some(space) = Char.of(u32(code)) else continue
+    if not space.is_space() or space == '\n' { continue }
+
+    found = row_lines("{space}\nAnn | Lee\n[1]\nAnn | Lee\n{space}\ninsert 2")
+    expect not found.has(2) and not found.has(4)
+  }
+}
+
 test "nothing above the heading \"start\" is a labeled row" {
   expect sections("Ann Lee [12345]\nstart\n[1]") == sections("\nstart\n[1]")
 }
