@@ -94,7 +94,7 @@ fn with_labeled_rows(take section: Section, remarks: [SourceRow]) -> Section {
   }
 
   // A row of lines has part of the drawing above it and below it, unlike "Ann Lee | CS 101".
-  lines = rows.map(row => row.line)
+  lines = rows.filter(row => not unicode.trim(row.text).is_empty()).map(row => row.line)
   (some(top), some(bottom)) = (lines.min(), lines.max()) else return section
   rows.append(with_strokes.filter(remark => top < remark.line < bottom))
   Section { ..section, rows: rows.sorted_by(row => row.line) }
