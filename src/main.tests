@@ -861,3 +861,18 @@ test "the summary counts the extra steps that aren't correct" with scenarios {
     }
   })
 }
+
+test "lines that cross at an X are a drawing problem" with scenarios {
+  with_tool(() => {
+    top = "[10 20]\ninsert 30\n   [20]\n"
+    write_file("crossed.txt", "{top}   \\ /\n    X\n[10] [30]\n")
+    write_file("swapped.txt", "{top}   \\ /\n    x\n[30] [10]\n")
+    write_file("signed.txt", "{top}   /  \\\nXu drew this.\n[10]  [30]\nX\n\n")
+    expect run_command("-k 2 --brief crossed.txt swapped.txt signed.txt") == CommandResult {
+      exit_code: 3,
+      stdout: "crossed.txt: 0 of 1 step correct, 1 with a drawing problem\n"
+        + "swapped.txt: 0 of 1 step correct, 1 with a drawing problem\n"
+        + "signed.txt: 1 of 1 step correct\n",
+    }
+  })
+}
