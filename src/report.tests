@@ -211,6 +211,30 @@ test "keys after the label \"start\" are an unreadable start, unless another is 
     == report_on(with_line(with_start, number, "#"))
 }
 
+fn readings(text: Str) -> List<grading.Reading> {
+  grading.grade(text, course_of(2)).map(graded => graded.reading)
+}
+
+test "an X is read as a * is between two rows of a drawing, and is skipped elsewhere" (seed: u64) {
+  var rng = random.new(seed)
+  blank = one_of(["", "\n", "\u{a0}\n"], edit rng)
+  file = random_file([], edit rng).replace("insert", "{blank}insert")
+  drawn_lines = sheet.sections(file).map(section => {
+    section.rows.filter(row => not unicode.trim(row.text).is_empty()).map(row => row.line)
+  })
+
+  for _ in 0..10 {
+    line = " ".repeat(rng.below(9))
+      + one_of(["X", "x"], edit rng)
+      + random_text("Xx  ._-/\\|", 4, edit rng)
+    number = 1 + rng.below(file.lines().size + 1)
+    is_inside =
+      drawn_lines.any(lines => lines.any(at => at < number) and lines.any(at => at >= number))
+    same = if is_inside { line.replace("X", "*").replace("x", "*") } else { "#" }
+    expect readings(with_line(file, number, line)) == readings(with_line(file, number, same))
+  }
+}
+
 test "the tree that's printed for a faulty step passes when it's copied in" (
   plan: CoursePlan,
   seed: u64,
