@@ -63,6 +63,7 @@ A line that begins with a letter, of any alphabet and after any spaces, is a **r
 - Words on a line that begins with anything else, as in `2. No split` or `[10] no split`.
 - A row of a drawing with a label in front, as in `Start: [10 20]`. That's a drawing problem, since the tree would be misread without it. A line is taken for one if it has a box with a key that the rest of the drawing lacks, or a frame's border, or if it's inside the drawing and has a `/`, `|` or `\` that doesn't follow a letter or a digit. So `The box [10 20 30] splits.` is a remark under a tree that has those keys.
 - Where no starting tree is otherwise drawn, a line above the first step that begins with `start`, in any case, and has a digit before any further letter, as `Start: 10 20` does. That's an unreadable start. `Start with an empty tree of order 3.` is a remark.
+- Between two rows of a drawing that aren't blank, a line with no digit, and no letter but `X` or `x`. Lines may cross there, so each such letter is a drawing problem.
 
 A readable step that follows an unreadable or missing drawing, or whose heading has no key, still has to hold every key of the last readable drawing, and every key stated since. Its splits, and any extra or restated keys, stay unchecked.
 
@@ -122,7 +123,7 @@ Proved, for any trees and settings:
 - With settings that are accepted, the exit code is 2 if a file is refused or writing the report fails. Otherwise it's 1 if any drawing is a mistake, 0 if every file has a step and all its drawings are correct, and else 3. With an assignment, that 0 is 4 unless every file's steps state just the assigned keys, in order. (A closed pipe stops the program before that, with 141.)
 
 Only tested:
-- **Reading the drawings, including which lines count as unclear.** Generated drawings in a student's style, with frames, any separators, uneven spacing and long, bent lines, have to be read as the tree that they show. Smudged ones, and every small scribble in a few places, have to be read or refused just as a separate, slow model says. Straight lines that cross have to be refused, unless they look just like two that run side by side.
+- **Reading the drawings, including which lines count as unclear.** Generated drawings in a student's style, with frames, any separators, uneven spacing and long, bent lines, have to be read as the tree that they show. Smudged ones, and every small scribble in a few places, have to be read or refused just as a separate, slow model says. Straight lines that cross have to be refused, unless they look just like two that run side by side. An `X` between two rows has to be refused just as a `*` is.
 - That the definition of an allowed insertion is the one that courses mean. The grader is compared with a second model that lists every allowed tree, on generated runs with capacities of 2 to 6 and any settings.
 - Dividing a file at its headings, so that words beside a row never make a right step a mistake.
 - **That a line whose last word is `insert`, with a number after it, is a heading or a drawing problem.** Such lines are tried with any punctuation, anywhere in generated files.

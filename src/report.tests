@@ -100,7 +100,7 @@ const plain_words: List<Text> = [
   "Date: 1/8/2027",
   "Листья",
   "王芳",
-  "X",
+  "Xu",
   "Step #2",
   "I inserted 3, and/or 7 (I think).",
   "Start with 1 and 2.  # [9]",

@@ -76,15 +76,15 @@ fn with_labeled_rows(take section: Section, remarks: [SourceRow]) -> Section {
 
   // A tree has each key once, so a box whose keys are all drawn elsewhere is only being quoted.
   drawn = Set.of(section.rows.flat_map(row => page.numbers(row.text)))
-  var rows = copy section.rows, with_strokes = List<SourceRow>()
+  var rows = copy section.rows, with_lines = List<SourceRow>()
   for remark in remarks {
     if remark.line < section.line { continue }  // It's above the heading "start".
 
     if page.has_border(remark.text)
         or page.boxed_numbers(remark.text).any(key => not drawn.has(key)) {
       rows.push(remark)
-    } else if page.has_stroke(remark.text) {
-      with_strokes.push(remark)
+    } else if page.has_stroke(remark.text) or may_be_crossing(remark.text) {
+      with_lines.push(remark)
     }
   }
 
@@ -96,7 +96,7 @@ fn with_labeled_rows(take section: Section, remarks: [SourceRow]) -> Section {
   // A row of lines has part of the drawing above it and below it, unlike "Ann Lee | CS 101".
   lines = rows.filter(row => not unicode.trim(row.text).is_empty()).map(row => row.line)
   (some(top), some(bottom)) = (lines.min(), lines.max()) else return section
-  rows.append(with_strokes.filter(remark => top < remark.line < bottom))
+  rows.append(with_lines.filter(remark => top < remark.line < bottom))
   Section { ..section, rows: rows.sorted_by(row => row.line) }
 }
 
@@ -105,6 +105,11 @@ fn is_labeled_start(line: Str) -> Bool {
   (word, rest) = unicode.split_prefix_where(unicode.trim(line), c => unicode.is_letter(c))
   (unlettered, _) = unicode.split_prefix_where(rest, c => not unicode.is_letter(c))
   word.equals_no_case_ascii("start") and has_digit(unlettered)
+}
+
+// Whether a line has no digit, and no letter but the X that's drawn where two lines cross.
+fn may_be_crossing(line: Str) -> Bool {
+  not has_digit(line) and line.chars.all(c => c is 'X' | 'x' or not unicode.is_letter(c))
 }
 
 // Any # begins a comment, except the one in "Step #1".

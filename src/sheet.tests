@@ -51,7 +51,7 @@ test "a second start isn't a heading" {
 }
 
 test "a line that begins with a letter is a remark, but only in a student's file" {
-  line = each("", "  ", "\t", "\u{a0}") + each("x", "Élodie", "Листья", "王芳", "Date: 1/8/2027")
+  line = each("", "  ", "\t", "\u{a0}") + each("y", "Élodie", "Листья", "王芳", "Date: 1/8/2027")
   expect sections("{line}\n\n[1]\n{line}\n[2]\n\n{line}") == sections("#\n\n[1]\n#\n[2]\n\n#")
   expect sections(line, :teacher)[0].rows == [SourceRow { line: 1, text: line }]
 }
@@ -82,6 +82,13 @@ test "a stroke makes a row of a remark only inside a drawing" {
   expect row_lines("[2]\n{line}\n[1] [3]") == [1, 2, 3]
   expect row_lines("[2]\n{line}\nLeaves: [1] [3]") == [1, 2, 3]
   expect row_lines("[2]\n{each("and/or", "w/ room", "Date: 1/8", "Name: ___")}\n[1]") == [1, 3]
+}
+
+test "an X with no digit or other letter is a row, but only inside a drawing" {
+  line = each("X", "  x", "X  x.", "x_X")
+  expect row_lines("{line}\n[2]\n\n{line}\n\n[1]\n{line}\n\u{a0}") == [2, 3, 4, 5, 6, 8]
+  expect row_lines("Root: [2]\n{line}\nLeaves: [1] [3]") == [1, 2, 3]
+  expect row_lines("[2]\n{each("Xu", "X 1", "x é", "X ٢")}\n[1]") == [1, 3]
 }
 
 test "no kind of white space around a drawing makes a row of a remark" {
