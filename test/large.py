@@ -67,6 +67,13 @@ grade(f"{list(range(70_000))}\nSo {list(range(70_000))}\ninsert 1", 70_000, 3)
 grade("insert 1\n[1]\nAnn\n" * 58_000, 2, 1)
 assert grade("a [1]\nb /\n" * 100_000, 2, 3).count("Drawing problem at") == 199_999
 
+# Very many lines of each kind that begins with a letter and isn't a remark, and very long ones.
+assert grade("insert1\n" * 125_000, 2, 3).count("Drawing problem at") == 125_000
+assert grade("start1\n" * 142_000, 2, 3).count("Drawing problem at") == 142_000
+assert grade("[1]\n" + "X\n" * 499_000 + "[2]", 2, 3).count("Drawing problem at") == 499_000
+for line in ["insert" + "." * 999_000 + "1", "start" + "." * 999_000 + "1"]:
+    assert grade(line, 2, 3).count("Drawing problem at") == 1
+
 # Very many findings on one row, of each kind.
 assert grade(str(list(range(100_000, 0, -1))), 100_000, 1).count("Mistake at") == 99_999
 for piece in ["[", "+ ", "/ ", "[1]"]:
