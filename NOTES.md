@@ -1,8 +1,7 @@
 # Notes
 
 ## Open questions about the spec
-- Should a line that begins with a letter be skipped even if it holds part of the drawing, as `Start: [10 20]` and `Leaves: [10] [30]` do? The ticket on remarks says so, but what's left would be graded as the whole tree, against rules 1 to 4 and 7. For now such a line is still a drawing problem, and README.md says how it's told from a remark. The price is that `Homework [3]` is one too.
-- Should a mistyped heading, such as `insrt 40` or `now add 40`, get a warning? By rule 11 it's a remark, so its drawing joins the step before. Two trees there are a drawing problem. But if that step has no drawing of its own, this one is graded in its place, and is a mistake.
+None.
 
 ## Rules that must always hold
 1. A correct step is never marked wrong, whichever of the course's splits I chose.
@@ -44,6 +43,7 @@
 - Brackets with a letter between them, as in `Question 4 [5 pts]`, aren't a box, so they never make a row of a remark. Nor is a line above the heading `start` ever taken for a labeled row, though `Start: 10 20` is an unreadable start there too, if nothing is drawn under the heading.
 - `Nothing splits on this insert.` is a remark, and `I insert it here.` is a heading with no key.
 - Where README.md tells a remark from other lines by a digit, it may be of any script, so `tree.insert(２０)` is a drawing problem.
+- The drawing under a mistyped heading that's skipped joins the start or the step before. Two trees there are a drawing problem, but a lone one is graded in that place.
 - In a heading, colons and parentheses count as spaces. One full stop after the key is ignored, even in `insert(30).`, but `insert 3.5` has no key.
 - A `#` between the word `step`, in any case, and a digit doesn't begin a comment, unless the line's comment has already begun. Any white space may come before that `#`, and none after it. `footstep` and `1step` aren't that word.
 - A heading without exactly one key, a step with no drawing and a file with no steps count as drawing problems.

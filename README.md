@@ -61,9 +61,14 @@ A line that begins with a letter, of any alphabet and after any spaces, is a **r
 - The heading `start`, and any line with the word `insert` between spaces, colons or parentheses.
 - Any other line whose last run of letters is `insert`, in any case, with a digit after it, as in `First,insert 10`, `tree.insert(20)` or `Insert-20`. Comments don't count. That's a drawing problem.
 - Words on a line that begins with anything else, as in `2. No split` or `[10] no split`.
-- A row of a drawing with a label in front, as in `Start: [10 20]`. That's a drawing problem, since the tree would be misread without it. A line is taken for one if it has a box with a key that the rest of the drawing lacks, or a frame's border, or if it's inside the drawing and has a `/`, `|` or `\` that doesn't follow a letter or a digit. So `The box [10 20 30] splits.` is a remark under a tree that has those keys.
+- A row of a drawing with a label in front, as in `Start: [10 20]`. That's a drawing problem, since the tree would be misread without it, and so is `Homework [3]`. A line is taken for one if it has a box with a key that the rest of the drawing lacks, or a frame's border, or if it's inside the drawing and has a `/`, `|` or `\` that doesn't follow a letter or a digit. So `The box [10 20 30] splits.` is a remark under a tree that has those keys.
 - Where no starting tree is otherwise drawn, a line above the first step that begins with `start`, in any case, and has a digit before any further letter, as `Start: 10 20` does. That's an unreadable start. `Start with an empty tree of order 3.` is a remark.
 - Between two rows of a drawing that aren't blank, a line with no digit, and no letter but `X` or `x`. Lines may cross there, so each such letter is a drawing problem.
+
+Any other mistyped heading that begins with a letter is a remark, with no warning. **Each of these limits can cause a wrong verdict:**
+- `Inserting 20`, `Add 20` and `Question #1: insert 20` aren't headings, and `#1 insert 20` is a comment, even in an assignment.
+- `Tree: 10 20` is skipped, and so is a labeled row that only repeats keys.
+- A sentence with the word `insert` begins a step, even inside a drawing.
 
 A readable step that follows an unreadable or missing drawing, or whose heading has no key, still has to hold every key of the last readable drawing, and every key stated since. Its splits, and any extra or restated keys, stay unchecked.
 
@@ -125,7 +130,7 @@ Proved, for any trees and settings:
 Only tested:
 - **Reading the drawings, including which lines count as unclear.** Generated drawings in a student's style, with frames, any separators, uneven spacing and long, bent lines, have to be read as the tree that they show. Smudged ones, and every small scribble in a few places, have to be read or refused just as a separate, slow model says. Straight lines that cross have to be refused, unless they look just like two that run side by side. An `X` between two rows has to be refused just as a `*` is.
 - That the definition of an allowed insertion is the one that courses mean. The grader is compared with a second model that lists every allowed tree, on generated runs with capacities of 2 to 6 and any settings.
-- Dividing a file at its headings, so that words beside a row never make a right step a mistake.
+- Dividing a file at its headings, so that words on one side of a row never make a right step a mistake. Words on both sides can, if one of them is `insert`.
 - **That a line whose last word is `insert`, with a number after it, is a heading or a drawing problem.** Such lines are tried with any punctuation, anywhere in generated files.
 - **That a remark in plain words changes nothing but line numbers,** and that labels in front of a right step's rows make it a drawing problem, never a mistake. Both are tried on generated files.
 - That keys after the label `start` are an unreadable start, however they're punctuated, unless another is drawn.
