@@ -32,7 +32,7 @@ pub fn sections(text: Str, author: Author = :student) -> List<Section> {
     spaced = content.lower_ascii().replace(":", " ")
     words = unicode.words(spaced.replace("(", " ").replace(")", " ")).map(word => copy word)
     if words.find("insert") is some(at) and not is_beside_drawing(spaced, words, at) {
-      done.push(with_labeled_rows(without_trailing_blanks(current), remarks))
+      done.push(with_restored_rows(without_trailing_blanks(current), remarks))
       remarks.clear()
       key = key_in(words[at + 1..])
       current = Section { heading: :insert(key), line: index + 1, rows: [] }
@@ -48,7 +48,7 @@ pub fn sections(text: Str, author: Author = :student) -> List<Section> {
     }
   }
 
-  done + [with_labeled_rows(without_trailing_blanks(current), remarks)]
+  done + [with_restored_rows(without_trailing_blanks(current), remarks)]
 }
 
 fn is_remark(content: Str, words: [Text]) -> Bool {
@@ -59,8 +59,7 @@ fn is_remark(content: Str, words: [Text]) -> Bool {
 }
 
 // Whether the last run of letters is "insert", and a digit follows, as in "tree.insert(20)". If
-// such a line were skipped, the drawing under it would be graded as the start, or as the step
-// before.
+// such a line were skipped, the drawing under it would join the start or the step before.
 fn may_be_heading(line: Str) -> Bool {
   (lettered, tail) = unicode.split_suffix_where(line, c => not unicode.is_letter(c))
   (_, word) = unicode.split_suffix_where(lettered, c => unicode.is_letter(c))
@@ -69,9 +68,9 @@ fn may_be_heading(line: Str) -> Bool {
 
 fn has_digit(text: Str) -> Bool { text.chars.any(c => unicode.is_digit(c)) }
 
-// Puts back the remarks that may be rows of the drawing with a label in front, as "Start: [10 20]"
-// is, so that they're a drawing problem. Otherwise what's left could be graded as the whole tree.
-fn with_labeled_rows(take section: Section, remarks: [SourceRow]) -> Section {
+// Puts back the remarks that may be rows of the drawing, as "Start: [10 20]" and "X" may, so that
+// they're a drawing problem. Otherwise what's left could be graded as the whole tree.
+fn with_restored_rows(take section: Section, remarks: [SourceRow]) -> Section {
   if remarks.is_empty() { return section }
 
   // A tree has each key once, so a box whose keys are all drawn elsewhere is only being quoted.
