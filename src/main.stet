@@ -251,6 +251,7 @@ fn grade_files(options: Options, course: Course, assigned: Assignment?) -> Outco
 
   var highest = Outcome.all_correct
   for at, file in options.files {
+    invariant if highest is not :error { grading.grade.calls.size == at }
     invariant io.reader_or_stdin(none).calls.size
       <= options.files[..at].count(done => done.path() is none)
 
