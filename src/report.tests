@@ -205,8 +205,10 @@ test "keys after the label \"start\" are an unreadable start, unless another is 
       == "0 of 1 step correct, 1 partly checked, a drawing problem in the starting tree"
   }
 
-  // This start has every key that the punctuation could put in a box.
-  with_start = "{opening}   [10]\n   /  \\\n[-10] [20]\ninsert 30\n[30]"
+  // A dash in a box can make a key that isn't drawn, and then the line is a labeled row.
+  if labeled.has('-') and (labeled.has('[') or labeled.has(']')) { return }
+
+  with_start = "{opening}[10 20]\ninsert 30\n[30]"
   expect report_on(with_line(with_start, number, labeled))
     == report_on(with_line(with_start, number, "#"))
 }

@@ -76,6 +76,10 @@ test "a box with a key that isn't drawn is a row, whatever its label" {
   expect row_lines("[2]\ninsert 1\n{row}\nAnn\n[1]\n{row}") == [1, 3, 5, 6]
 }
 
+test "a dash beside a key in a labeled box makes it another key" {
+  expect row_lines("{each("start|[10 20-^", "Start-10]")}\n[10 20]") == [1, 2]
+}
+
 test "a stroke makes a row of a remark only inside a drawing" {
   line = each("Ann Lee | 12345", "left / \\ right", "x \u{2571}", "left/ \\right")
   expect row_lines("{line}\ninsert 1\n{line}\n[1]\n\n{line}") == [4]
