@@ -15,7 +15,7 @@ None.
 9. With an assignment, my file exits with 0 exactly when it's readable, starts from the assigned tree and inserts just the assigned keys, in order, each correctly, whichever allowed splits I chose.
 10. Every assigned key is counted exactly once, so the counts other than extra add up to the number assigned.
 11. A remark in plain words, such as my name, changes nothing in my report but its line numbers.
-12. No name in the gradebook begins like a spreadsheet's formula, apart from the lone `-` for standard input.
+12. No name in the gradebook has `=`, `+`, `-` or `@` as its first character, apart from the lone `-` for standard input.
 13. A line whose last word is `insert`, with a number after it, is never silently skipped outside a comment. It's a heading or a drawing problem.
 14. My gradebook row shows a correct start, every assigned key correct and 0 under `extra_not_correct` only if every drawing in my file is correct.
 
@@ -29,7 +29,7 @@ None.
 - After an unreadable or missing drawing, or under a heading with no key, each missing key but the step's own gets one note that it "should be in the tree by now". These come last, in rising order.
 - A step with an unclear drawing counts as faulty, so it can get the correct next tree. The first mistake in the algorithm then gets one too.
 - A correct next tree needs a readable B-tree before it and a stated key. If the first faulty step lacks those, the next faulty step that has them gets it.
-- The correct next tree keeps whichever of the student's choices of split were allowed.
+- The correct next tree follows the student's allowed splits, going by how high each key is drawn. So it may not keep one if the drawing's depth is wrong.
 - A box with the wrong number of lines down is a mistake. The right number, with two from one gap, is a drawing problem.
 - Two pieces of a line only join if each is the nearest thing to the other.
 - Two lines are taken to cross if underscores run through a stroke, or if they close in and then part within a column of each other's next piece, as `\ /` does over `/ \`. Lines that run side by side aren't.
