@@ -876,3 +876,257 @@ test "lines that cross at an X are a drawing problem" with scenarios {
     }
   })
 }
+
+test "with early splits, a box that splits late is a mistake" with scenarios {
+  report = """
+    == early.txt ==
+    Start (line 1): correct
+      1 | [10 20 30]
+
+    Step 1, insert 40 (line 2): correct
+      3 |    [20]
+      4 |    /  \\
+      5 | [10]  [30 40]
+
+    early.txt: 1 of 1 step correct
+    == late.txt ==
+    Start (line 1): correct
+      1 | [10 20 30]
+
+    Step 1, insert 40 (line 2): mistake
+      3 |       [30]
+        |       ^^^^
+      4 |       /  \\
+      5 | [10 20]  [40]
+        | ^^^^^^^  ^^^^
+      Mistake: the keys are right, but the course's rules don't give this tree. [10 20 30] splits, and 20 moves up.
+
+      A correct next tree:
+           [20]_
+          /     \\
+        [10]  [30 40]
+      [10 20 30] splits, and 20 moves up.
+
+    late.txt: 0 of 1 step correct, 1 with a mistake
+    """
+  with_tool(() => {
+    write_file("early.txt", "[10 20 30]\ninsert 40\n   [20]\n   /  \\\n[10]  [30 40]\n")
+    write_file("late.txt", "[10 20 30]\ninsert 40\n      [30]\n      /  \\\n[10 20]  [40]\n")
+    expect run_command("-k 3 --split early early.txt late.txt")
+      == CommandResult { exit_code: 1, stdout: "{report}\n" }
+  })
+}
+
+test "with either timing, both pass, but only with the course's middle key" with scenarios {
+  late = """
+       [20   40    60]
+      /    |     |    \\
+    [10]  [30]  [50]  [70]
+    insert 80
+       [20   40    60]
+      /    |     |    \\
+    [10]  [30]  [50]  [70 80]
+    """
+  early = """
+       [20   40    60]
+      /    |     |    \\
+    [10]  [30]  [50]  [70]
+    insert 80
+          ___[40]___
+         /          \\
+       [20]        [60]
+       /  \\        /  \\
+    [10]  [30]  [50]  [70 80]
+    """
+  with_tool(() => {
+    write_file("late.txt", late)
+    write_file("early.txt", early)
+    write_file("upper.txt", "[10 20 30]\ninsert 40\n      [30]\n      /  \\\n[10 20]  [40]\n")
+    expect run_command("-k 3 --split either --promote lower --brief late.txt early.txt upper.txt")
+      == CommandResult {
+        exit_code: 1,
+        stdout: "late.txt: 1 of 1 step correct\n"
+          + "early.txt: 1 of 1 step correct\n"
+          + "upper.txt: 0 of 1 step correct, 1 with a mistake\n",
+      }
+  })
+}
+
+test "a lopsided split may pass, but a needless one doesn't" with scenarios {
+  with_tool(() => {
+    write_file("lopsided.txt", "[10 20 30 40]\ninsert 50\n   [20]\n   /  \\\n[10]  [30 40 50]\n")
+    write_file("needless.txt", "[10 20 30]\ninsert 40\n   [20]\n   /  \\\n[10]  [30 40]\n")
+    expect run_command("-k 4 --min-keys 1 --promote any --brief lopsided.txt needless.txt")
+      == CommandResult {
+        exit_code: 1,
+        stdout: "lopsided.txt: 1 of 1 step correct\n"
+          + "needless.txt: 0 of 1 step correct, 1 with a mistake\n",
+      }
+  })
+}
+
+test "with either timing, an early split has to be able to meet the minimum" with scenarios {
+  with_tool(() => {
+    result = run_command("-k 4 --split either --min-keys 2", input: "insert 10\n[10]\n")
+    expect is_wrong_option(result, "--min-keys")
+  })
+}
+
+test "a line that starts under a key, or crosses another, is marked as unclear" with scenarios {
+  input = """
+    [10 20]
+    insert 30
+       [20]
+       / |
+    [10] [30]
+    insert 40
+      [ 20 ]
+       \\ /
+       / \\
+    [10] [30 40]
+    """
+  report = """
+    Start (line 1): correct
+      1 | [10 20]
+
+    Step 1, insert 30 (line 2): drawing problem
+      3 |    [20]
+      4 |    / |
+        |      ?
+      5 | [10] [30]
+      Drawing problem at line 4, column 6: this line starts under a key, so it isn't clear which gap it belongs to.
+
+      A correct next tree:
+           [20]
+          /    \\
+        [10]  [30]
+      [10 20 30] splits, and 20 moves up.
+
+    Step 2, insert 40 (line 6): drawing problem
+       7 |   [ 20 ]
+       8 |    \\ /
+         |    ?
+       9 |    / \\
+      10 | [10] [30 40]
+      Drawing problem at line 8, column 4: this line seems to cross another one.
+
+    -: 0 of 2 steps correct, 2 with a drawing problem
+    """
+  with_tool(() => {
+    expect run_command("-k 2", input: input) == CommandResult { exit_code: 3, stdout: "{report}\n" }
+  })
+}
+
+test "keys out of order and leaves at different depths are marked" with scenarios {
+  input = """
+       [20]
+       /  \\
+    [30]  [10]
+    insert 40
+       [20]
+       /  \\
+    [10]  [40 30]
+    insert 50
+          [40]
+          /  \\
+       [20]  [50]
+       /  \\
+    [10]  [30]
+    """
+  report = """
+    Start (line 1): mistake
+      1 |    [20]
+      2 |    /  \\
+      3 | [30]  [10]
+        |  ^^    ^^
+      Mistake at line 3, column 2: 30 hangs to the left of 20, so it has to be smaller.
+      Mistake at line 3, column 8: 10 hangs to the right of 20, so it has to be greater.
+
+    Step 1, insert 40 (line 4): mistake
+      5 |    [20]
+      6 |    /  \\
+      7 | [10]  [40 30]
+        |           ^^
+      Mistake at line 7, column 11: 30 comes after 40, so it has to be greater.
+
+    Step 2, insert 50 (line 8): mistake
+       9 |       [40]
+      10 |       /  \\
+      11 |    [20]  [50]
+         |          ^^^^
+      12 |    /  \\
+      13 | [10]  [30]
+      Mistake at line 11, column 10: this leaf is at depth 1, but the leftmost leaf is at depth 2.
+
+    -: 0 of 2 steps correct, 2 with a mistake, a mistake in the starting tree
+    """
+  with_tool(() => {
+    expect run_command("-k 2", input: input) == CommandResult { exit_code: 1, stdout: "{report}\n" }
+  })
+}
+
+test "a repeated key and a mistyped one are mistakes" with scenarios {
+  input = """
+    [10]
+    insert 10
+    [10]
+    insert 20
+    [10 25]
+    """
+  report = """
+    Start (line 1): correct
+      1 | [10]
+
+    Step 1, insert 10 (line 2): mistake
+      3 | [10]
+      Mistake: 10 is in the tree already, so it can't be added.
+
+      A correct next tree:
+        [10]
+      No box splits.
+
+    Step 2, insert 20 (line 4): mistake
+      5 | [10 25]
+        |     ^^
+      Mistake: 20 was to be inserted, but it isn't here.
+      Mistake at line 5, column 5: 25 wasn't in the previous tree, and isn't the key to insert.
+
+    -: 0 of 2 steps correct, 2 with a mistake
+    """
+  with_tool(() => {
+    expect run_command("-k 2", input: input) == CommandResult { exit_code: 1, stdout: "{report}\n" }
+  })
+}
+
+test "a line with words is a drawing problem only if it holds part of the drawing" with scenarios {
+  with_tool(() => {
+    write_file("labeled.txt", "Start: [10 20]\ninsert 30\n[30]\n")
+    write_file(
+      "above.txt",
+      "Ann Lee [12345]\nstart\n[10]\ninsert 20\n[10 20]\nAnn Lee | CS 101\n\u{a0}\n",
+    )
+    write_file(
+      "quoted.txt",
+      "Question 4 [5 pts]\n[10 20]\ninsert 30\nThe box [10 20 30] splits.\n   [20]\n   /  \\\nleft/right\n[10]  [30]\n",
+    )
+    write_file(
+      "strokes.txt",
+      "[10 20]\ninsert 30\n      [20]\nleft  /  \\  right\n      /  \\\n   [10]  [30]\n",
+    )
+    write_file(
+      "beside.txt",
+      "[10 20]\ninsert 30\n          [20]\ninsert -> /  \\\n       [10]  [30]\n",
+    )
+    write_file("keyless.txt", "insert 10\n[10]\ninsert 30 [10 | 30]\n")
+    files = "labeled.txt above.txt quoted.txt strokes.txt beside.txt keyless.txt"
+    expect run_command("-k 2 --brief {files}") == CommandResult {
+      exit_code: 3,
+      stdout: "labeled.txt: 0 of 1 step correct, 1 partly checked, a drawing problem in the starting tree\n"
+        + "above.txt: 1 of 1 step correct\n"
+        + "quoted.txt: 1 of 1 step correct\n"
+        + "strokes.txt: 0 of 1 step correct, 1 with a drawing problem\n"
+        + "beside.txt: 0 of 1 step correct, 1 with a drawing problem\n"
+        + "keyless.txt: 1 of 2 steps correct, 1 with a drawing problem\n",
+    }
+  })
+}
