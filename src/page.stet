@@ -1,5 +1,4 @@
 // Finds the boxes and keys in a drawing, and sets them apart from the characters of its lines.
-import unicode
 import ./problems { Problem, Span, Trouble, fail_if_any }
 
 pub data Key { value: Int, span: Span }
@@ -38,7 +37,7 @@ pub fn Page.boxes_by_row(self) -> List<List<Int>> {
 }
 
 // Word processors and drawing tools put in look-alikes.
-table plain(c: Char) -> Char {
+pub table plain(c: Char) -> Char {
   '\u{a0}'               => ' '  // no-break space
   '\u{2212}'             => '-'  // minus sign
   '─' or '━' or '═' or '┄' or '┅' or '┈' or '┉' or '╌' or '╍' => '-'
@@ -47,81 +46,6 @@ table plain(c: Char) -> Char {
   '\u{2571}'             => '/'  // box-drawing diagonals
   '\u{2572}'             => '\\'
   else                   => c
-}
-
-// Whether some text begins with a line or a frame, or has a box in it. Brackets with a letter
-// between them, as in "[Step 2]", aren't taken for a box.
-pub fn has_drawing(text: Str) -> Bool {
-  cells = text.trim_start().char_list().map(c => plain(c))
-  if cells is ['/' | '|' | '\\' | '_', ..] | ['+', '-', ..] { return true }
-
-  cells.split_where(c => c == '[')[1..].any(opened => {
-    not opened[..end_of_run(opened, 0, c => c != ']')].any(c => unicode.is_letter(c))
-  })
-}
-
-// Whether there's a piece of a line after the last letter of some text. A bar between brackets
-// isn't one, and nor is the stroke in "1/2".
-pub fn ends_with_lines(text: Str) -> Bool {
-  (_, tail) = unicode.split_suffix_where(text, c => not unicode.is_letter(c))
-  var is_in_box = false, previous = ' '
-  for c in tail.chars {
-    if plain(c) is '/' | '|' | '\\' and not is_in_box and not previous.is_digit() { return true }
-    if c is '[' | ']' { is_in_box = c == '[' }
-    previous = c
-  }
-
-  false
-}
-
-// Whether some text has a piece of a line. The strokes in "and/or" and "1/8" aren't.
-pub fn has_stroke(text: Str) -> Bool {
-  var previous = ' '
-  for c in text.chars {
-    is_in_word = unicode.is_letter(previous) or previous.is_digit()
-    if plain(c) is '/' | '|' | '\\' and not is_in_word { return true }
-    previous = c
-  }
-
-  false
-}
-
-// Whether some text has the top or the bottom of a frame.
-pub fn has_border(text: Str) -> Bool {
-  cells = plain_text(text)
-  cells.contains("+--") or cells.contains("+-+")
-}
-
-// The numbers in some text, as they're written, whether or not they'd do as keys.
-pub fn numbers(text: Str) -> List<Text> {
-  cells = plain_text(text)
-  unicode
-    .split_where(cells, c => c is not '0'..='9' | '-')
-    .filter(word => word.bytes.any(byte => byte.is_digit()))
-    .map(word => copy word)
-}
-
-// Those that are in a box, even if it lacks a bracket. As above, "[Step 2]" isn't a box.
-pub fn boxed_numbers(text: Str) -> List<Text> {
-  var found = List<Text>()
-  for at, part in text.split('[').list() {
-    (inside, after) = part.cut(']')
-    is_box = if at == 0 {
-      after is not none
-    } else {
-      not inside.chars.any(c => unicode.is_letter(c))
-    }
-
-    if is_box { found.append(numbers(inside)) }
-  }
-
-  found
-}
-
-fn plain_text(text: Str) -> Text {
-  var cells = ""
-  for c in text.chars { cells.push_char(plain(c)) }
-  cells
 }
 
 pub fn read(lines: [Str]) -> Page {

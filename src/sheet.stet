@@ -1,6 +1,6 @@
 // Divides a student's file into the starting tree and the steps.
 import unicode
-import ./page
+import ./prose
 
 pub type Heading =
   | start
@@ -74,15 +74,15 @@ fn with_restored_rows(take section: Section, remarks: [SourceRow]) -> Section {
   if remarks.is_empty() { return section }
 
   // A tree has each key once, so a box whose keys are all drawn elsewhere is only being quoted.
-  drawn = Set.of(section.rows.flat_map(row => page.numbers(row.text)))
+  drawn = Set.of(section.rows.flat_map(row => prose.numbers(row.text)))
   var rows = copy section.rows, with_lines = List<SourceRow>()
   for remark in remarks {
     if remark.line < section.line { continue }  // It's above the heading "start".
 
-    if page.has_border(remark.text)
-        or page.boxed_numbers(remark.text).any(key => not drawn.has(key)) {
+    if prose.has_border(remark.text)
+        or prose.boxed_numbers(remark.text).any(key => not drawn.has(key)) {
       rows.push(remark)
-    } else if page.has_stroke(remark.text) or may_be_crossing(remark.text) {
+    } else if prose.has_stroke(remark.text) or may_be_crossing(remark.text) {
       with_lines.push(remark)
     }
   }
@@ -130,13 +130,13 @@ fn is_step_number(before: Str, after: Str) -> Bool {
 // Whether `words[at]`, the "insert" in `line`, is just written beside a row of a drawing.
 fn is_beside_drawing(line: Str, words: [Text], at: Int) -> Bool {
   // A heading's label is ignored, so part of a drawing mustn't be taken for one.
-  if page.has_drawing(words[..at].join(" ")) { return true }
+  if prose.has_drawing(words[..at].join(" ")) { return true }
 
   // If a drawing were cut at a row of lines, either part could be graded as the whole tree.
-  if page.ends_with_lines(line) { return true }
+  if prose.has_stroke_after_words(line) { return true }
 
   // "insert 30 [10 30]" is a heading with no key, but "(insert 30) [10 30]" is a row.
-  words[at + 1..].any(word => page.has_drawing(word)) and not unicode.words(line).has("insert")
+  words[at + 1..].any(word => prose.has_drawing(word)) and not unicode.words(line).has("insert")
 }
 
 // The words after "insert" have to be one whole number, and at most one full stop.
