@@ -5,11 +5,20 @@ import ./page { plain }
 // Whether some text begins like a line or a frame, or has a box in it, even an empty one.
 pub fn has_drawing(text: Str) -> Bool {
   plain_text(text.trim_start()).bytes is ['/' | '|' | '\\' | '_', ..] | ['+', '-', ..]
-    or not opened_boxes(text).is_empty()
+    or any_opened_box(text, _ => true)
+}
+
+// Whether a line is a row of boxes with a label in front, as "Start: [10 20]" is. `drawn` has the
+// numbers in the rest of the drawing. A tree has each key once, so a box whose keys are all there
+// is only being quoted. Unlike `has_drawing`, this also counts a box that lacks its [.
+pub fn is_labeled_row(line: Str, drawn: Set<Text>) -> Bool {
+  has_border(line)
+    or any_opened_box(line, inside => has_new_number(inside, drawn))
+    or (unopened_box(line) is some(inside) and has_new_number(inside, drawn))
 }
 
 // Whether some text has the top or the bottom of a frame.
-pub fn has_border(text: Str) -> Bool {
+fn has_border(text: Str) -> Bool {
   cells = plain_text(text)
   cells.contains("+--") or cells.contains("+-+")
 }
@@ -35,6 +44,18 @@ pub fn has_stroke_after_words(text: Str) -> Bool {
   tail.split(']').any(part => has_stroke(before_bracket(part)))
 }
 
+// Whether a line begins with "start", and has a digit before any further letter.
+pub fn is_labeled_start(line: Str) -> Bool {
+  (word, rest) = unicode.split_prefix_where(unicode.trim(line), c => unicode.is_letter(c))
+  (unlettered, _) = unicode.split_prefix_where(rest, c => not unicode.is_letter(c))
+  word.equals_no_case_ascii("start") and has_digit(unlettered)
+}
+
+// Whether a line has no digit, and no letter but the X that's drawn where two lines cross.
+pub fn may_be_crossing(line: Str) -> Bool {
+  not has_digit(line) and line.chars.all(c => c is 'X' | 'x' or not unicode.is_letter(c))
+}
+
 // The numbers in some text, as they're written, whether or not they'd do as keys.
 pub fn numbers(text: Str) -> List<Text> {
   cells = plain_text(text)
@@ -44,18 +65,18 @@ pub fn numbers(text: Str) -> List<Text> {
     .map(word => copy word)
 }
 
-// Those that are in a box. Unlike `has_drawing`, this also counts a box that lacks its [.
-pub fn boxed_numbers(text: Str) -> List<Text> {
-  var found = numbers(unopened_box(text) else "")
-  for inside in opened_boxes(text) { found.append(numbers(inside)) }
-  found
+fn has_new_number(text: Str, drawn: Set<Text>) -> Bool {
+  numbers(text).any(number => not drawn.has(number))
 }
 
-// What's inside each box that has its [, whether or not it's closed. Brackets with a letter between
-// them, as in "[Step 2]", aren't a box.
-fn opened_boxes(text: Str) -> List<Str> {
-  (_, some(opened)) = text.cut('[') else return []
-  opened.split('[').map(part => part.cut(']').0).filter(inside => not has_letter(inside))
+// Whether `test` holds for the inside of any box that has its [, closed or not. Brackets with a
+// letter between them, as in "[Step 2]", aren't a box.
+fn any_opened_box(text: Str, test: fn(Str) -> Bool) -> Bool {
+  (_, some(opened)) = text.cut('[') else return false
+  opened.split('[').any(part => {
+    (inside, _) = part.cut(']')
+    not has_letter(inside) and test(inside)
+  })
 }
 
 // All that's before a ] that no [ precedes, as in "Root: 10 20]". Letters don't rule this box out,
@@ -68,6 +89,8 @@ fn unopened_box(text: Str) -> Str? {
 fn before_bracket(text: Str) -> Str { text.cut('[').0 }
 
 fn has_letter(text: Str) -> Bool { text.chars.any(c => unicode.is_letter(c)) }
+
+pub fn has_digit(text: Str) -> Bool { text.chars.any(c => unicode.is_digit(c)) }
 
 fn plain_text(text: Str) -> Text {
   var cells = ""

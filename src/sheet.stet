@@ -21,94 +21,142 @@ pub fn sections(text: Str, author: Author = :student) -> List<Section> {
   claim not result.is_empty()
   claim every at, section in result { (section.heading is :start) == (at == 0) }
 
-  var done = List<Section>(), current = Section { heading: :start, line: 1, rows: [] }
-  var remarks = List<SourceRow>()  // the current section's
+  var done = List<Section>(), current = Draft { heading: :start, line: 1 }
   for index, whole_line in text.lines() {
-    before_comment = without_comment(whole_line)
-    has_comment = before_comment.size < whole_line.size
-    content = unicode.trim(before_comment)
-    if content.is_empty() and (has_comment or current.rows.is_empty()) { continue }
-
-    spaced = content.lower_ascii().replace(":", " ")
-    words = unicode.words(spaced.replace("(", " ").replace(")", " ")).map(word => copy word)
-    if words.find("insert") is some(at) and not is_beside_drawing(spaced, words, at) {
-      done.push(with_restored_rows(without_trailing_blanks(current), remarks))
-      remarks.clear()
-      key = key_in(words[at + 1..])
-      current = Section { heading: :insert(key), line: index + 1, rows: [] }
-    } else if words == ["start"] and done.is_empty() and current.rows.is_empty() {
-      current.line = index + 1
-    } else {
-      row = SourceRow { line: index + 1, text: before_comment.trim_end() }
-      if author is :student and is_remark(content, words) {
-        remarks.push(row)
-      } else {
-        current.rows.push(row)
+    is_at_top = done.is_empty() and not current.has_row
+    line = read_line(whole_line, index + 1, author, is_at_top)
+    match line.kind {
+      :comment => {}
+      :step_heading(key) => {
+        done.push(current.section())
+        current = Draft { heading: :insert(key), line: line.number }
+      }
+      :start_heading => current.line = line.number
+      :blank | :odd_spaces => if current.has_row { current.body.push(line) }
+      :row | :prose => {
+        if line.kind is :row { current.has_row = true }
+        current.body.push(line)
       }
     }
   }
 
-  done + [with_restored_rows(without_trailing_blanks(current), remarks)]
+  done + [current.section()]
 }
 
-fn is_remark(content: Str, words: [Text]) -> Bool {
-  content.bytes.decode_char(0) is some((first, _))
-    and unicode.is_letter(first)
-    and not words.has("insert")
-    and not may_be_heading(content)
+// What a line is by itself. `kind_of` says which kind wins, and `is_drawn` which lines of each kind
+// then make up the drawing. Any words that end up there are a drawing problem.
+type Kind =
+  | comment                  // nothing but a comment
+  | blank                    // nothing but ASCII's white space
+  | odd_spaces               // nothing but white space, some of it like a no-break or an em space
+  | step_heading(key: Int?)  // "Step 1: insert 30"
+  | start_heading            // "start"
+  | row                      // a row of a drawing, or anything else that mustn't be skipped
+  | prose                    // a student's words, which are a remark unless `is_drawn` keeps them
+
+// The first kind that fits wins. `text` has no comment, and `is_at_top` says that no row or step is
+// above it.
+fn kind_of(text: Str, has_comment: Bool, author: Author, is_at_top: Bool) -> Kind {
+  if text.is_empty() {
+    return if has_comment { :comment } else { :blank }
+  }
+
+  content = unicode.trim(text)
+  if content.is_empty() {
+    return if has_comment { :comment } else { :odd_spaces }
+  }
+
+  spaced = content.lower_ascii().replace(":", " ")
+  unwrapped = spaced.replace("(", " ").replace(")", " ")
+  words = unicode.words(unwrapped)
+  if words.find("insert") is some(at) {
+    if is_beside_drawing(spaced, words, at) { return :row }
+
+    return :step_heading(key_in(words[at + 1..]))
+  }
+
+  if is_at_top and words == ["start"] { return :start_heading }
+  if author is :teacher or not begins_with_letter(content) { return :row }
+  if is_garbled_heading(content) { :row } else { :prose }
 }
 
-// Whether the last run of letters is "insert", and a digit follows, as in "tree.insert(20)". If
-// such a line were skipped, the drawing under it would join the start or the step before.
-fn may_be_heading(line: Str) -> Bool {
-  (lettered, tail) = unicode.split_suffix_where(line, c => not unicode.is_letter(c))
-  (_, word) = unicode.split_suffix_where(lettered, c => unicode.is_letter(c))
-  word.equals_no_case_ascii("insert") and has_digit(tail)
+// Whether a line is a row of its section's drawing. Prose is one wherever it may hold part of the
+// tree, since otherwise what's left could be graded as the whole tree.
+fn is_drawn(line: Line, around: Surroundings) -> Bool {
+  match line.kind {
+    :comment | :step_heading(_) | :start_heading => false
+    :blank => line.number < around.last_row
+
+    // page.read judges odd spaces: it accepts a no-break space, and no other.
+    :row | :odd_spaces => true
+    :prose => match around.edges {
+      // A row of strokes has part of the drawing above it and below it, unlike "Ann Lee | CS 101".
+      some((top, bottom)) if top < line.number < bottom => prose.has_stroke(line.text)
+        or prose.may_be_crossing(line.text)
+        or prose.is_labeled_row(line.text, around.numbers)
+
+      // Prose at an edge is a labeled row, and there's none beyond.
+      some((top, bottom)) => line.number == top or line.number == bottom
+
+      // If "Start: 10 20" were skipped, the start would count as left out.
+      none => around.heading is :start and prose.is_labeled_start(line.text)
+    }
+  }
 }
 
-fn has_digit(text: Str) -> Bool { text.chars.any(c => unicode.is_digit(c)) }
+// `text` has no comment, and none of ASCII's white space at its end.
+data Line { number: Int, text: Str, kind: Kind }
 
-// Puts back the remarks that may be rows of the drawing, as "Start: [10 20]" and "X" may, so that
-// they're a drawing problem. Otherwise what's left could be graded as the whole tree.
-fn with_restored_rows(take section: Section, remarks: [SourceRow]) -> Section {
-  if remarks.is_empty() { return section }
+fn read_line(whole_line: Str, number: Int, author: Author, is_at_top: Bool) -> Line {
+  before_comment = without_comment(whole_line)
+  has_comment = before_comment.size < whole_line.size
+  text = before_comment.trim_end()
+  Line { number, text, kind: kind_of(text, has_comment, author, is_at_top) }
+}
 
-  // A tree has each key once, so a box whose keys are all drawn elsewhere is only being quoted.
-  drawn = Set.of(section.rows.flat_map(row => prose.numbers(row.text)))
-  var rows = copy section.rows, with_lines = List<SourceRow>()
-  for remark in remarks {
-    if remark.line < section.line { continue }  // It's above the heading "start".
+// A section whose rows aren't picked out yet. `body` leaves out white space above the first row.
+data Draft { heading: Heading, line: Int, body: List<Line> = [], has_row: Bool = false }
 
-    if prose.has_border(remark.text)
-        or prose.boxed_numbers(remark.text).any(key => not drawn.has(key)) {
-      rows.push(remark)
-    } else if prose.has_stroke(remark.text) or may_be_crossing(remark.text) {
-      with_lines.push(remark)
+fn Draft.section(self) -> Section {
+  around = @surroundings()
+  var rows = List<SourceRow>()
+  for line in @body {
+    if is_drawn(line, around) { rows.push(SourceRow { line: line.number, text: line.text }) }
+  }
+
+  Section { heading: @heading, line: @line, rows }
+}
+
+// What `is_drawn` has to know of the rest of a line's section.
+data Surroundings {
+  heading: Heading,
+  numbers: Set<Text>,  // those in its rows, if there's any prose to compare with them
+  edges: (Int, Int)?,  // the first and the last line that's a row or a labeled row
+  last_row: Int,       // the last line that's a row or odd spaces, or else the heading's
+}
+
+fn Draft.surroundings(self) -> Surroundings {
+  var numbers = Set<Text>()
+  if @body.any(line => line.kind is :prose) {
+    for line in @body {
+      if line.kind is :row { numbers.extend(prose.numbers(line.text)) }
     }
   }
 
-  // Without these, the start would count as left out.
-  if section.heading is :start and rows.is_empty() {
-    return Section { ..section, rows: remarks.filter(remark => is_labeled_start(remark.text)) }
-  }
-
-  // A row of lines has part of the drawing above it and below it, unlike "Ann Lee | CS 101".
-  lines = rows.filter(row => not unicode.trim(row.text).is_empty()).map(row => row.line)
-  (some(top), some(bottom)) = (lines.min(), lines.max()) else return section
-  rows.append(with_lines.filter(remark => top < remark.line < bottom))
-  Section { ..section, rows: rows.sorted_by(row => row.line) }
+  last_row = @body.last_where(line => line.kind is :row | :odd_spaces)?.number else @line
+  Surroundings { heading: @heading, edges: @edges(numbers), numbers, last_row }
 }
 
-// Whether a line begins with "start", and has a digit before any further letter.
-fn is_labeled_start(line: Str) -> Bool {
-  (word, rest) = unicode.split_prefix_where(unicode.trim(line), c => unicode.is_letter(c))
-  (unlettered, _) = unicode.split_prefix_where(rest, c => not unicode.is_letter(c))
-  word.equals_no_case_ascii("start") and has_digit(unlettered)
+fn Draft.edges(self, numbers: Set<Text>) -> (Int, Int)? {
+  top = try @body.find_where(line => @may_be_edge(line, numbers))
+  bottom = @body[top + 1..].last_where(line => @may_be_edge(line, numbers)) else @body[top]
+  (@body[top].number, bottom.number)
 }
 
-// Whether a line has no digit, and no letter but the X that's drawn where two lines cross.
-fn may_be_crossing(line: Str) -> Bool {
-  not has_digit(line) and line.chars.all(c => c is 'X' | 'x' or not unicode.is_letter(c))
+// Prose above the heading "start", such as "Ann Lee [12345]", is never a labeled row.
+fn Draft.may_be_edge(self, line: Line, numbers: Set<Text>) -> Bool {
+  line.kind is :row
+    or (line.kind is :prose and line.number >= @line and prose.is_labeled_row(line.text, numbers))
 }
 
 // Any # begins a comment, except the one in "Step #1".
@@ -128,7 +176,7 @@ fn is_step_number(before: Str, after: Str) -> Bool {
 }
 
 // Whether `words[at]`, the "insert" in `line`, is just written beside a row of a drawing.
-fn is_beside_drawing(line: Str, words: [Text], at: Int) -> Bool {
+fn is_beside_drawing(line: Str, words: [Str], at: Int) -> Bool {
   // A heading's label is ignored, so part of a drawing mustn't be taken for one.
   if prose.has_drawing(words[..at].join(" ")) { return true }
 
@@ -140,12 +188,18 @@ fn is_beside_drawing(line: Str, words: [Text], at: Int) -> Bool {
 }
 
 // The words after "insert" have to be one whole number, and at most one full stop.
-fn key_in(words: [Text]) -> Int? {
+fn key_in(words: [Str]) -> Int? {
   words.join(" ").trim_suffix(".").trim_end().replace("\u{2212}", "-").to_int()
 }
 
-fn without_trailing_blanks(take section: Section) -> Section {
-  var trimmed = section
-  while trimmed.rows.last() is some(row) and row.text.is_empty() { _ = trimmed.rows.pop() }
-  trimmed
+// Whether the last run of letters is "insert", and a digit follows, as in "tree.insert(20)". If
+// such a line were skipped, the drawing under it would join the start or the step before.
+fn is_garbled_heading(line: Str) -> Bool {
+  (lettered, tail) = unicode.split_suffix_where(line, c => not unicode.is_letter(c))
+  (_, word) = unicode.split_suffix_where(lettered, c => unicode.is_letter(c))
+  word.equals_no_case_ascii("insert") and prose.has_digit(tail)
+}
+
+fn begins_with_letter(line: Str) -> Bool {
+  line.bytes.decode_char(0) is some((first, _)) and unicode.is_letter(first)
 }
