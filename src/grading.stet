@@ -68,65 +68,92 @@ pub fn grade(text: Str, course: Course, assigned: Drawing? = none) -> List<Grade
     if lacks_a_due_key(result, at) { result[at].verdict is :mistake }
   }
 
-  var results = List<Graded>(), before: Node? = none
-  var due = List<Int>(), corrected = List<Verdict>()
-  for section in sheet.sections(text) {
-    invariant before == tree_before(results, results.size)
-    invariant every key: Int { due.has(key) == is_due(results, key) }
-    invariant every at in 0..results.size {
-      (results[at].correction is not none) == is_owed_correction(results, at, course)
-    }
+  var results = grade_sections(sheet.sections(text), course, assigned)
+  spec judged = results
+  offer_corrections(edit results, course)
+  proof corrections_change_no_verdict(results, judged, course, assigned)
+  results
+}
 
-    invariant corrected.has(:mistake) == any at in 0..results.size {
-      is_correctable(results, at, course) and results[at].verdict is :mistake
-    }
-
-    invariant (corrected.has(:mistake) or corrected.has(:drawing_problem))
-      == any at in 0..results.size { is_correctable(results, at, course) }
-
-    var graded = if assigned is some(start) and results.is_empty() {
-      grade_start(section, start, course)
+// Gives each section its verdict, and no correction yet.
+fn grade_sections(sections: [Section], course: Course, assigned: Drawing?) -> List<Graded> {
+  proved require every at, section in sections { (section.heading is :start) == (at == 0) }
+  claim result.size == sections.size
+  claim every at, graded in result { graded.section == sections[at] and graded.correction is none }
+  claim every at, graded in result {
+    if at == 0 and graded.section.rows.is_empty() and assigned is some(start) {
+      graded.reading == :clear(start)
     } else {
-      grade_section(section, read_section(section), before, due, course)
+      graded.reading == read_section(graded.section)
+    }
+  }
+
+  claim every at in 0..result.size { is_judged_rightly(result, at, course, assigned) }
+
+  var results = List<Graded>()
+  for section in sections {
+    graded = if results.is_empty() {
+      grade_start(section, course, assigned)
+    } else {
+      grade_step(section, results, course, assigned)
     }
 
-    // After an unreadable start, the assigned tree can only count in the student's favor.
-    if assigned is some(start) and results.size == 1 and before is none {
-      from_start = grade_section(section, graded.reading, start.tree, [], course)
-      if from_start.verdict is :correct { graded = from_start }
-    }
-
-    // A drawing problem doesn't use up the correction that the first mistake is owed.
-    is_owed = graded.verdict is :mistake | :drawing_problem
-      and not corrected.has(graded.verdict)
-      and not corrected.has(:mistake)
-    if is_owed {
-      graded.correction = correction_for(graded, before, course)
-      if graded.correction is not none { corrected.push(graded.verdict) }
-    }
-
-    before = graded.reading.tree()
-    if before is some(drawn) {
-      due = drawn.all_keys()
-    } else if section.heading is :insert(some(key)) {
-      due.push(key)
-    }
-
-    spec earlier = results
     results.push(graded)
-    prove every at in 0..earlier.size {
-      is_correctable(results, at, course) == is_correctable(earlier, at, course)
-    }
-
-    prove every at in 0..earlier.size {
-      is_owed_correction(results, at, course) == is_owed_correction(earlier, at, course)
-    }
-
-    prove (results[earlier.size].correction is not none)
-      == is_owed_correction(results, earlier.size, course)
   }
 
   results
+}
+
+// With an assignment, a start that's left out counts as the assigned one, and any other has to be
+// it.
+fn grade_start(section: Section, course: Course, assigned: Drawing?) -> Graded {
+  reading: Reading = if section.rows.is_empty() and assigned is some(start) {
+    :clear(start)
+  } else {
+    read_section(section)
+  }
+
+  var graded = judge(section, reading, none, [], course)
+  if graded.reading is :clear(drawn) and assigned is some(start) and drawn.tree != start.tree {
+    graded.mistakes.push(:wrong_start)
+    graded.verdict = :mistake
+  }
+
+  graded
+}
+
+// `earlier` has the start, and each step before this one.
+fn grade_step(section: Section, earlier: [Graded], course: Course, assigned: Drawing?) -> Graded {
+  reading = read_section(section)
+  before = earlier[earlier.size - 1].reading.tree()
+
+  // After an unreadable start, the assigned tree can only count in the student's favor.
+  if assigned is some(start) and earlier.size == 1 and before is none {
+    from_start = judge(section, reading, start.tree, [], course)
+    if from_start.verdict is :correct { return from_start }
+  }
+
+  // Only a readable drawing needs these, so a long run of unreadable ones is gone through just
+  // once.
+  due: List<Int> = if reading is :clear(_) { due_keys(earlier) } else { [] }
+  judge(section, reading, before, due, course)
+}
+
+// The keys of the last readable drawing, and those that were stated since, in no order.
+fn due_keys(earlier: [Graded]) -> List<Int> {
+  claim every key: Int { result.has(key) == is_due(earlier, key) }
+
+  var stated = List<Int>()
+  for at, graded in reverse earlier {
+    invariant every key: Int {
+      is_due(earlier, key) == (stated.has(key) or is_due(earlier[..at], key))
+    }
+
+    if graded.reading is :clear(drawn) { return drawn.tree.all_keys() + stated }
+    if graded.section.heading is :insert(some(key)) { stated.push(key) }
+  }
+
+  stated
 }
 
 fn Reading.tree(self) -> Node? {
@@ -145,21 +172,9 @@ pub fn read_section(section: Section) -> Reading {
   })
 }
 
-// A start that's left out counts as the assigned one.
-fn grade_start(section: Section, assigned: Drawing, course: Course) -> Graded {
-  reading: Reading = if section.rows.is_empty() { :clear(assigned) } else { read_section(section) }
-  var graded = grade_section(section, reading, none, [], course)
-  if reading is :clear(drawn) and drawn.tree != assigned.tree {
-    graded.mistakes.push(:wrong_start)
-    graded.verdict = :mistake
-  }
-
-  graded
-}
-
 // `before` is none if the previous drawing couldn't be read. `due` has the keys of the last one
 // that could, and those that were stated since.
-fn grade_section(
+fn judge(
   section: Section,
   take reading: Reading,
   before: Node?,
@@ -206,7 +221,43 @@ fn grade_section(
   Graded { section, reading, mistakes, verdict }
 }
 
-fn correction_for(graded: Graded, before: Node?, course: Course) -> Insertion? {
+// Offers a correct tree to the first faulty step that can get one. A drawing problem doesn't use up
+// the offer that the first mistake is owed.
+fn offer_corrections(edit results: [Graded], course: Course) {
+  proved require every graded in results { graded.correction is none }
+  claim differ_only_in_corrections(results, old results)
+  claim every at in 0..results.size { is_corrected_rightly(results, at, course) }
+  claim every at in 0..results.size {
+    (results[at].correction is not none) == is_owed_correction(old results, at, course)
+  }
+
+  var has_offered = false
+  for at in 1..results.size {
+    invariant differ_only_in_corrections(results, old results)
+    invariant every each in 0..results.size { is_corrected_rightly(results, each, course) }
+    invariant every each in 0..results.size {
+      (results[each].correction is not none)
+        == (each < at and is_owed_correction(old results, each, course))
+    }
+
+    invariant has_offered == any done in 1..at { is_correctable(old results, done, course) }
+    invariant every done in 1..at {
+      if is_correctable(old results, done, course) { results[done].verdict is :drawing_problem }
+    }
+
+    is_mistake = results[at].verdict is :mistake
+    if is_mistake or (results[at].verdict is :drawing_problem and not has_offered) {
+      correction = correction_for(results[at], results[at - 1].reading, course) else continue
+      results[at].correction = correction
+      if is_mistake { return }
+
+      has_offered = true
+    }
+  }
+}
+
+fn correction_for(graded: Graded, before: Reading, course: Course) -> Insertion? {
   :insert(some(key)) = graded.section.heading else return none
-  step.correct_next(try before, key, graded.reading.tree() else tree.empty(), course)
+  :clear(previous) = before else return none
+  step.correct_next(previous.tree, key, graded.reading.tree() else tree.empty(), course)
 }

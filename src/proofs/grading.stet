@@ -1,5 +1,53 @@
-// Why making some drawings of a correct file unreadable never earns a mistake.
+// Why the verdicts still stand once corrections are offered, and why making some drawings of a
+// correct file unreadable never earns a mistake.
 part of grading
+
+spec fn is_judged_rightly(results: [Graded], at: Int, course: Course, assigned: Drawing?) -> Bool {
+  has_verdict_due(results, at, course, assigned)
+    and passes_rightly(results, at, course, assigned)
+    and if lacks_its_key(results[at]) or lacks_a_due_key(results, at) {
+      results[at].verdict is :mistake
+    } else {
+      true
+    }
+}
+
+spec fn differ_only_in_corrections(results: [Graded], judged: [Graded]) -> Bool {
+  results.size == judged.size and every at in 0..judged.size {
+    results[at].section == judged[at].section
+      and results[at].reading == judged[at].reading
+      and results[at].mistakes == judged[at].mistakes
+      and results[at].verdict == judged[at].verdict
+  }
+}
+
+proof fn corrections_change_no_verdict(
+  results: [Graded],
+  judged: [Graded],
+  course: Course,
+  assigned: Drawing?,
+) {
+  require differ_only_in_corrections(results, judged)
+  require every at in 0..judged.size { is_judged_rightly(judged, at, course, assigned) }
+  claim every at in 0..results.size { is_judged_rightly(results, at, course, assigned) } by {
+    same_keys_are_due(results, judged, at)
+  }
+
+  claim every at in 0..results.size {
+    is_owed_correction(results, at, course) == is_owed_correction(judged, at, course)
+  }
+
+  prove every at in 0..results.size {
+    is_correctable(results, at, course) == is_correctable(judged, at, course)
+  }
+}
+
+proof fn same_keys_are_due(results: [Graded], judged: [Graded], at: Int) {
+  require differ_only_in_corrections(results, judged), 0 <= at <= judged.size
+  claim every key: Int { is_due(results[..at], key) == is_due(judged[..at], key) }
+
+  if at > 0 { same_keys_are_due(results, judged, at - 1) }
+}
 
 // `right` is a run of correct steps, and `smudged` is that run with some drawings unreadable.
 spec fn is_smudged_copy(smudged: [Graded], right: [Graded]) -> Bool {
