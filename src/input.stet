@@ -26,7 +26,8 @@ pub fn read_text(path: Path?, lead: LogLine) -> Text? {
   name = quoted_line(reader.name)
   bytes = reader.read_all(max_file_bytes) catch e {
     if e.reason is :too_large {
-      Log.line("{lead} {name} is larger than 1,000,000 bytes")
+      limit = system.unquoted_line(max_file_bytes.with_commas())
+      Log.line("{lead} {name} is larger than {limit} bytes")
     } else {
       Log.line("{lead} {e}")
     }
