@@ -2,6 +2,7 @@
 import cli
 import system
 import ./course { Course, Promotion, Timing, smaller_half }
+import ./report
 
 type MaxKeys = Int where it >= 2, "has to be at least 2"
 type MinKeys = Int where it >= 1, "has to be at least 1"
@@ -31,6 +32,11 @@ Options is cli.Cli {
   split as "--split",
   promote as "--promote",
   assignment as "--assignment FILE"
+}
+
+pub fn Options.report_form(self) -> report.Form {
+  if @csv { return :gradebook }
+  if @brief { :brief } else { :full(@files.size > 1) }
 }
 
 // No option may be given twice, or a student's file name could override what the teacher gave.

@@ -1,7 +1,6 @@
 // The command: grades each file that's named, and prints a report on it.
 import cli
 import io
-import printf
 import ./assignment { Assignment }
 import ./command_line { Options, course_from, read_options, repeated_flag }
 import ./course { Course }
@@ -38,21 +37,8 @@ fn grade_file(
   text = read_text(path, "treegrade:") else return :error
   results = grading.grade(text, course, assigned?.start)
   counted = assigned.map(set => tally.of(results, set))
-  title = printf.replace_control_chars(name)
-  io.with_stdout(print => {
-    if options.csv and counted is some(found) {
-      return print(report.gradebook_row(title, results, found))
-    }
-
-    if not options.brief {
-      if options.files.size > 1 { print("== {title} ==\n") }
-      print(report.annotated(results, course))
-      if counted is some(found) { print(report.unmatched(results, found)) }
-    }
-
-    print("{title}: {report.summary(results, counted)}\n")
-  })
-
+  parts = report.parts(name, results, counted, course, options.report_form())
+  io.with_stdout(print => for each in parts { print(each) })
   outcome_of(results, counted)
 }
 

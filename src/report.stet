@@ -1,4 +1,5 @@
-// Writes the annotated drawings of one file, and its summary or its row of the gradebook.
+// Writes the report on one file: its annotated drawings and summary, or its row of the gradebook.
+import printf
 import unicode
 import ./course { Course }
 import ./grading { Graded, Verdict }
@@ -6,6 +7,33 @@ import ./layout
 import ./notes { Note }
 import ./sheet { SourceRow }
 import ./tally { Tally }
+
+pub type Form = full(has_title: Bool) | brief | gradebook
+
+// The parts of a file's report, in the order that they're printed. There's a tally if there's an
+// assignment.
+pub fn parts(
+  name: Str,
+  results: [Graded],
+  tally: Tally?,
+  course: Course,
+  form: Form,
+) -> List<Text> {
+  title = printf.replace_control_chars(name)
+  if form is :gradebook and tally is some(counted) {
+    return [gradebook_row(title, results, counted)]
+  }
+
+  var out = List<Text>()
+  if form is :full(has_title) {
+    if has_title { out.push("== {title} ==\n") }
+    out.push(annotated(results, course))
+    if tally is some(counted) { out.push(unmatched(results, counted)) }
+  }
+
+  out.push("{title}: {summary(results, tally)}\n")
+  out
+}
 
 table verdict_text(verdict: Verdict) -> Str {
   :correct         => "correct"
