@@ -1,7 +1,7 @@
 import random
-import ./helpers { course_of, tree_of }
+import ./helpers { course_of, drawing_of, tree_of }
 import ./layout
-import ./model { CoursePlan, allowed_trees, shuffled_keys }
+import ./model { CoursePlan, last_right_step, right_steps, shuffled_keys }
 import ./reader_model { tree_shown }
 import ./sketch { random_tree, sketch }
 
@@ -112,11 +112,9 @@ test "the memory for mistakes is in proportion to the file, however deep they ar
 }
 
 test "any run of allowed steps passes" (plan: CoursePlan, seed: u64) {
-  var root = tree.empty(), text = ""
-  for at, key in shuffled_keys(25, seed) {
-    allowed = allowed_trees(root, key, plan.course())
-    root = allowed[(Int(seed % 97) + at) % allowed.size]
-    text.add("insert {key}\n{layout.draw(root).join("\n")}\n")
+  var text = "", rng = random.new(seed)
+  for right in right_steps(shuffled_keys(25, seed), plan.course(), edit rng) {
+    text.add("insert {right.key}\n{drawing_of(right.after)}\n")
   }
 
   expect grade(text, plan.course()).map(graded => graded.verdict)
@@ -125,7 +123,7 @@ test "any run of allowed steps passes" (plan: CoursePlan, seed: u64) {
 
 test "damaging the lines of a correct drawing never makes it a mistake" {
   rows = layout.draw(tree_of("40 (20 30 (10) (25) (35)) (60 (50) (70 80))"))
-  before = layout.draw(tree_of("40 (20 30 (10) (25) (35)) (60 (50) (70))")).join("\n")
+  before = drawing_of(tree_of("40 (20 30 (10) (25) (35)) (60 (50) (70))"))
   for at, row in rows {
     for column in 0..row.size + 2 {
       padded = row.pad_end(row.size + 2)
@@ -143,7 +141,7 @@ test "damaging the lines of a correct drawing never makes it a mistake" {
 }
 
 test "sliding a row of a correct drawing sideways never makes it a mistake" {
-  before = layout.draw(tree_of("40 (20 30 (10) (25) (35)) (60 (50) (70))")).join("\n")
+  before = drawing_of(tree_of("40 (20 30 (10) (25) (35)) (60 (50) (70))"))
   var rows =
     layout.draw(tree_of("40 (20 30 (10) (25) (35)) (60 (50) (70 80))")).map(row => "    {row}")
   at = each(0..5)
@@ -156,15 +154,10 @@ test "a remark on either side of any row of a right step never makes it a mistak
   plan: CoursePlan,
   seed: u64,
 ) {
-  var rng = random.new(seed), before = tree.empty(), after = tree.empty()
-  keys = shuffled_keys(rng.between(1, 15), seed)
-  for key in keys {
-    before = after
-    after = allowed_trees(before, key, plan.course())[0]
-  }
-
-  start = "{layout.draw(before).join("\n")}\ninsert {keys[keys.size - 1]}\n"
-  rows = sketch(after, edit rng).rows()
+  var rng = random.new(seed)
+  right = last_right_step(rng.between(1, 15), plan.course(), edit rng)
+  start = "{drawing_of(right.before)}\ninsert {right.key}\n"
+  rows = sketch(right.after, edit rng).rows()
   for at, row in rows {
     for remark in ["insert", "insert 7.", "Insert here ->", "(insert 7)", "Step #1: insert 7"] {
       for line in ["{row}  {remark}", "{remark}  {row}"] {
@@ -181,13 +174,11 @@ test "a student's own drawings pass, unless a smudge has made one unclear" (
   plan: CoursePlan,
   seed: u64,
 ) {
-  var root = tree.empty(), text = "", rng = random.new(seed), expected: List<Verdict> = [:correct]
-  for key in shuffled_keys(14, seed) {
-    allowed = allowed_trees(root, key, plan.course())
-    root = allowed[rng.below(allowed.size)]
-    var drawn = sketch(root, edit rng)
+  var text = "", rng = random.new(seed), expected: List<Verdict> = [:correct]
+  for right in right_steps(shuffled_keys(14, seed), plan.course(), edit rng) {
+    var drawn = sketch(right.after, edit rng)
     if rng.below(3) == 0 { drawn.smudge(edit rng) }
-    text.add("insert {key}\n{drawn.rows().join("\n")}\n")
+    text.add("insert {right.key}\n{drawn.rows().join("\n")}\n")
 
     is_after_unclear = expected.last() is some(:drawing_problem)
     expected.push(
@@ -208,11 +199,9 @@ test "making some drawings of a right run unreadable never earns a mistake" (
   plan: CoursePlan,
   seed: u64,
 ) {
-  var root = tree.empty(), text = "", rng = random.new(seed)
-  for key in shuffled_keys(20, seed) {
-    allowed = allowed_trees(root, key, plan.course())
-    root = allowed[rng.below(allowed.size)]
-    drawn = layout.draw(root).join("\n")
+  var text = "", rng = random.new(seed)
+  for right in right_steps(shuffled_keys(20, seed), plan.course(), edit rng) {
+    (key, drawn) = (right.key, drawing_of(right.after))
 
     // Under a heading with no drawing, a remark would leave this drawing to be graded in its place.
     label = if text.lines().last() is some(line) and line.starts_with("insert") {
@@ -245,14 +234,9 @@ test "labels in front of any rows of a right step never make it a mistake" (
   plan: CoursePlan,
   seed: u64,
 ) {
-  var rng = random.new(seed), before = tree.empty(), after = tree.empty()
-  keys = shuffled_keys(rng.between(2, 15), seed)
-  for key in keys {
-    before = after
-    after = allowed_trees(before, key, plan.course())[0]
-  }
-
-  drawings = [sketch(before, edit rng).rows(), sketch(after, edit rng).rows()]
+  var rng = random.new(seed)
+  right = last_right_step(rng.between(2, 15), plan.course(), edit rng)
+  drawings = [sketch(right.before, edit rng).rows(), sketch(right.after, edit rng).rows()]
   for one_in in [1, 2, 2, 3, 5, 9] {
     var labeled = copy drawings
     for edit rows in labeled {
@@ -264,7 +248,7 @@ test "labels in front of any rows of a right step never make it a mistake" (
       }
     }
 
-    text = labeled.map(rows => rows.join("\n")).join("\ninsert {keys[keys.size - 1]}\n")
+    text = labeled.map(rows => rows.join("\n")).join("\ninsert {right.key}\n")
     for at, graded in grade(text, plan.course()) {
       expect graded.verdict is not :mistake
       expect (graded.verdict is :drawing_problem) == labeled[at].any(row => row.starts_with("Row"))

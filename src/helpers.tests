@@ -1,5 +1,6 @@
 import scan
 import ./course { Course, Promotion, Timing, smaller_half }
+import ./layout
 import ./tree { Node }
 
 const key_chars = ascii_set("-0123456789")
@@ -32,3 +33,5 @@ pub fn course_of(
 ) -> Course {
   Course { max_keys, min_keys: smaller_half(max_keys, timing), timing, promotion }
 }
+
+pub fn drawing_of(root: Node) -> Text { layout.draw(root).join("\n") }

@@ -2,7 +2,7 @@ import random
 import ./course { Promotion, Timing }
 import ./tree
 import ./helpers { course_of, tree_of }
-import ./model { CoursePlan, allowed_trees, shuffled_keys }
+import ./model { CoursePlan, allowed_trees, right_steps, shuffled_keys }
 import ./shape
 
 fn is_accepted(before: Str, key: Int, after: Str, course: Course) -> Bool {
@@ -50,16 +50,15 @@ test "exactly the model's trees are accepted" (plan: CoursePlan, seed: u64) {
     promotion: :any,
   }
 
-  var before = tree.empty(), rng = random.new(seed)
-  for key in shuffled_keys(50, seed) {
-    allowed = allowed_trees(before, key, course)
-    for drawn in allowed { expect closest_to(drawn, before, key, course).tree == drawn }
+  var rng = random.new(seed)
+  for right in right_steps(shuffled_keys(50, seed), course, edit rng) {
+    (before, key) = (right.before, right.key)
+    for drawn in right.allowed { expect closest_to(drawn, before, key, course).tree == drawn }
     for drawn in allowed_trees(before, key, lax) {
-      expect allowed.has(closest_to(drawn, before, key, course).tree)
+      expect right.allowed.has(closest_to(drawn, before, key, course).tree)
     }
 
-    before = allowed[rng.below(allowed.size)]
-    expect shape.flaws(before, course).is_empty()
+    expect shape.flaws(right.after, course).is_empty()
   }
 }
 
@@ -68,14 +67,11 @@ test "a drawing that lost a key from a leaf gets its own splits back" (
   seed: u64,
 ) {
   course = plan.course()
-  var before = tree.empty(), rng = random.new(seed)
-  for key in shuffled_keys(25, seed) {
-    allowed = allowed_trees(before, key, course)
-    meant = allowed[rng.below(allowed.size)]
-    var drawn = copy meant
+  var rng = random.new(seed)
+  for right in right_steps(shuffled_keys(25, seed), course, edit rng) {
+    var drawn = copy right.after
     lose_leaf_key(edit drawn, edit rng)
-    expect closest_to(drawn, before, key, course).tree == meant
-    before = meant
+    expect closest_to(drawn, right.before, right.key, course).tree == right.after
   }
 }
 

@@ -1,6 +1,7 @@
+import random
 import ./drawing
 import ./helpers { tree_of }
-import ./model { CoursePlan, allowed_trees, shuffled_keys }
+import ./model { CoursePlan, right_steps, shuffled_keys }
 import ./tree
 
 fn read_back(root: Node) -> Node {
@@ -20,10 +21,10 @@ test "a tree is drawn with each gap over its child" {
 }
 
 test "a drawing reads back as the same tree" (plan: CoursePlan, seed: u64, odd_keys: List<Int>) {
-  var root = tree.empty()
-  for key in Set.of(odd_keys + shuffled_keys(30, seed)) {
-    root = allowed_trees(root, key, plan.course())[0]
-    expect read_back(root) == root
+  var rng = random.new(seed)
+  keys = Set.of(odd_keys + shuffled_keys(30, seed)).keys()
+  for right in right_steps(keys, plan.course(), edit rng) {
+    expect read_back(right.after) == right.after
   }
 }
 

@@ -1,8 +1,8 @@
 // These tests run the real main on a simulated machine.
 import random
 import server/scenarios { CommandResult, run_command, start_command, write_file }
-import ./layout
-import ./model { CoursePlan, allowed_trees, shuffled_keys }
+import ./helpers { drawing_of }
+import ./model { CoursePlan, right_steps, shuffled_keys }
 import ./tree
 
 // Right if the lower of two middle keys may move up.
@@ -468,12 +468,12 @@ test "a right run exits with 0 only if it's the assigned one, whatever its split
   seed: u64,
 ) with scenarios {
   course = plan.course()
-  var rng = random.new(seed), root = tree.empty()
+  var rng = random.new(seed)
   all_keys = shuffled_keys(16, seed)
   given = rng.below(8)
-  for key in all_keys[..given] { root = allowed_trees(root, key, course)[0] }
+  var root = right_steps(all_keys[..given], course, edit rng).last()?.after else tree.empty()
   var keys = copy all_keys[given..]
-  set = layout.draw(root).join("\n") + keys.map(key => "\ninsert {key}").join("")
+  set = drawing_of(root) + keys.map(key => "\ninsert {key}").join("")
 
   at = rng.below(keys.size - 1)
   match departure {
@@ -482,15 +482,13 @@ test "a right run exits with 0 only if it's the assigned one, whatever its split
     :swap => keys.swap(at, at + 1)
     :change => keys[at] = 1000
     :add => keys.insert(at, 1000)
-    :other_start => root = allowed_trees(root, 1000, course)[0]
+    :other_start => root = right_steps([1000], course, edit rng, root)[0].after
   }
 
   is_start_drawn = departure is :other_start or rng.below(2) == 0
-  var text = if is_start_drawn { layout.draw(root).join("\n") } else { "" }
-  for key in keys {
-    allowed = allowed_trees(root, key, course)
-    root = allowed[rng.below(allowed.size)]
-    text.add("\ninsert {key}\n{layout.draw(root).join("\n")}")
+  var text = if is_start_drawn { drawing_of(root) } else { "" }
+  for right in right_steps(keys, course, edit rng, root) {
+    text.add("\ninsert {right.key}\n{drawing_of(right.after)}")
   }
 
   settings = "-k {course.max_keys} --min-keys {course.min_keys} "

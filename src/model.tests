@@ -83,3 +83,29 @@ pub fn shuffled_keys(count: Int, seed: u64) -> List<Int> {
   rng.shuffle(edit keys)
   keys
 }
+
+// `after` is the one of the `allowed` trees that a student chose.
+pub data RightStep { before: Node, key: Int, allowed: List<Node>, after: Node }
+
+// Inserts each key in turn, with a random choice among the allowed trees.
+pub fn right_steps(
+  keys: [Int],
+  course: Course,
+  edit rng: random.Rng,
+  start: Node = tree.empty(),
+) -> List<RightStep> {
+  var steps = List<RightStep>(), before = start
+  for key in keys {
+    allowed = allowed_trees(before, key, course)
+    after = allowed[rng.below(allowed.size)]
+    steps.push(RightStep { before, key, allowed, after })
+    before = after
+  }
+
+  steps
+}
+
+// The last of `count` right steps from the empty tree.
+pub fn last_right_step(count: Int, course: Course, edit rng: random.Rng) -> RightStep {
+  right_steps(shuffled_keys(count, rng.next()), course, edit rng)[count - 1]
+}

@@ -4,9 +4,8 @@ import random
 import ./assignment
 import ./grading
 import ./helpers { course_of }
-import ./model { CoursePlan, allowed_trees, shuffled_keys }
+import ./model { CoursePlan, last_right_step, right_steps, shuffled_keys }
 import ./sketch { random_tree, sketch }
-import ./tree
 
 fn report_on(text: Str) -> Text { annotated(grading.grade(text, course_of(2)), course_of(2)) }
 
@@ -108,12 +107,13 @@ const plain_words: List<Text> = [
 
 // Some steps in a student's style, mostly right, with a scribble before or after them.
 fn random_file(pieces: [Piece], edit rng: random.Rng) -> Text {
-  var root = tree.empty(), text = if rng.below(2) == 0 { "start\n" } else { "" }
-  for key in shuffled_keys(rng.below(8), rng.next()) {
-    root = allowed_trees(root, key, course_of(2))[0]
-    var drawn = sketch(if rng.below(4) == 0 { random_tree(edit rng, 1) } else { root }, edit rng)
+  var text = if rng.below(2) == 0 { "start\n" } else { "" }
+  keys = shuffled_keys(rng.below(8), rng.next())
+  for right in right_steps(keys, course_of(2), edit rng) {
+    root = if rng.below(4) == 0 { random_tree(edit rng, 1) } else { right.after }
+    var drawn = sketch(root, edit rng)
     if rng.below(4) == 0 { drawn.smudge(edit rng) }
-    text.add("insert {key}\n\n{drawn.rows().join("\n")}\n")
+    text.add("insert {right.key}\n\n{drawn.rows().join("\n")}\n")
   }
 
   scribble = pieces.map(piece => piece.text).join("")
@@ -242,15 +242,10 @@ test "the tree that's printed for a faulty step passes when it's copied in" (
   seed: u64,
 ) {
   course = plan.course()
-  var rng = random.new(seed), before = tree.empty()
-  keys = shuffled_keys(rng.between(1, 30), seed)
-  for key in keys[1..] {
-    allowed = allowed_trees(before, key, course)
-    before = allowed[rng.below(allowed.size)]
-  }
-
-  start = "{sketch(before, edit rng).rows().join("\n")}\ninsert {keys[0]}\n"
-  unchanged = sketch(before, edit rng).rows().join("\n")
+  var rng = random.new(seed)
+  right = last_right_step(rng.between(1, 30), course, edit rng)
+  start = "{sketch(right.before, edit rng).rows().join("\n")}\ninsert {right.key}\n"
+  unchanged = sketch(right.before, edit rng).rows().join("\n")
   unrelated = sketch(random_tree(edit rng, 2), edit rng).rows().join("\n")
   for faulty in ["", "[1", unchanged, unrelated] {
     printed = annotated(grading.grade(start + faulty, course), course)

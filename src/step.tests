@@ -1,6 +1,6 @@
 import random
 import ./helpers { course_of, tree_of }
-import ./model { CoursePlan, allowed_trees, shuffled_keys }
+import ./model { CoursePlan, right_steps, shuffled_keys }
 import ./tree
 
 fn mistakes_in(before: Str, key: Int, after: Str) -> List<Mistake> {
@@ -61,16 +61,15 @@ test "a spoiled tree passes only if the model allows it, and its correction does
   seed: u64,
 ) {
   course = plan.course()
-  var before = tree.empty(), rng = random.new(seed)
-  for key in shuffled_keys(40, seed) {
-    allowed = allowed_trees(before, key, course)
-    var drawn = copy allowed[rng.below(allowed.size)]
+  var rng = random.new(seed)
+  for right in right_steps(shuffled_keys(40, seed), course, edit rng) {
+    (before, key) = (right.before, right.key)
+    var drawn = copy right.after
     expect mistakes(before, key, drawn, course).is_empty()
 
     spoil(edit drawn, edit rng)
-    expect mistakes(before, key, drawn, course).is_empty() == allowed.has(drawn)
+    expect mistakes(before, key, drawn, course).is_empty() == right.allowed.has(drawn)
     correction = correct_next(before, key, drawn, course) else panic("the tree before is sound")
-    expect allowed.has(correction.tree)
-    before = correction.tree
+    expect right.allowed.has(correction.tree)
   }
 }
