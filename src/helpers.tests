@@ -1,3 +1,5 @@
+// Small helpers that the tests of several modules share.
+import random { Rng }
 import scan
 import ./course { Course, Promotion, Timing, smaller_half }
 import ./layout
@@ -35,3 +37,5 @@ pub fn course_of(
 }
 
 pub fn drawing_of(root: Node) -> Text { layout.draw(root).join("\n") }
+
+pub fn pick(edit rng: Rng, choices: [Str]) -> Text { choices[rng.below(choices.size)] }

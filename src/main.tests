@@ -71,12 +71,11 @@ test "the settings decide which splits pass" with scenarios {
 
 test "impossible settings are refused" with scenarios {
   with_tool(() => {
-    result = run_command(
-      each("good", "-k 1", "-k 4 --min-keys 0", "-k 4 --min-keys 3", "-k 2 --split early")
-    )
-    expect result.exit_code == 2
-      and result.stdout == ""
-      and result.stderr.starts_with("treegrade: ")
+    expect is_wrong_option(run_command("good"), "--max-keys is needed")
+    expect is_wrong_option(run_command("-k 1"), "--max-keys: has to be at least 2")
+    expect is_wrong_option(run_command("-k 4 --min-keys 0"), "--min-keys: has to be at least 1")
+    expect is_wrong_option(run_command("-k 4 --min-keys 3"), "--min-keys can be at most 2")
+    expect is_wrong_option(run_command("-k 2 --split early"), "an early split needs --max-keys")
   })
 }
 
@@ -456,7 +455,7 @@ test "a refused assignment gets one line, and nothing is graded" with scenarios 
 test "the assignment is never standard input" with scenarios {
   with_tool(() => {
     result = run_command("-k 2 good --assignment{each(" ", "=")}-", input: "insert 1")
-    expect result.exit_code == 2 and result.stdout == "" and result.stderr.contains("assignment")
+    expect is_wrong_option(result, "--assignment")
   })
 }
 
@@ -569,10 +568,7 @@ test "a name like a formula is changed in the gradebook, and nowhere else" with 
 
 test "a gradebook needs an assignment" with scenarios {
   with_tool(() => {
-    result = run_command("-k 2 --csv good")
-    expect result.exit_code == 2
-      and result.stdout == ""
-      and result.stderr.starts_with("treegrade: --csv needs --assignment")
+    expect is_wrong_option(run_command("-k 2 --csv good"), "--csv needs --assignment")
   })
 }
 
@@ -768,8 +764,11 @@ test "a labeled starting tree doesn't vanish" with scenarios {
   })
 }
 
-fn is_wrong_option(result: CommandResult, message: Str) -> Bool {
-  result.exit_code == 2 and result.stdout == "" and result.stderr.contains(message)
+// Whether nothing was graded, and the error's message begins with `opening`.
+fn is_wrong_option(result: CommandResult, opening: Str) -> Bool {
+  result.exit_code == 2
+    and result.stdout == ""
+    and result.stderr.starts_with("treegrade: {opening}")
 }
 
 test "a file's name can't replace the assignment" with scenarios {
@@ -783,7 +782,7 @@ test "a file's name can't replace the assignment" with scenarios {
 
 test "a repeated flag is named, unless it's a file's name after --" with scenarios {
   with_tool(() => {
-    expect is_wrong_option(run_command("-k 2 --brief --brief good"), ": --brief was given twice")
+    expect is_wrong_option(run_command("-k 2 --brief --brief good"), "--brief was given twice")
 
     write_file("--brief", "insert 1\n[1]")
     expect run_command("-k 2 --brief -- --brief")
@@ -801,12 +800,14 @@ test "no option may be given twice, in any spelling" with scenarios {
     ["--brief"],
     ["--csv"],
   )
+  (name, _) = spellings[spellings.size - 1].cut('=')
   others = ["-k 3", "--assignment good"].filter(option => not spellings.has(option)).join(" ")
   with_tool(() => {
     for first in spellings {
       expect exit_code("{others} {first} good") == 0
       for second in spellings {
-        expect is_wrong_option(run_command("{others} {first} good {second}"), "was given twice")
+        result = run_command("{others} {first} good {second}")
+        expect is_wrong_option(result, "{name} was given twice")
       }
     }
   })

@@ -3,7 +3,7 @@ import printf
 import random
 import ./assignment
 import ./grading
-import ./helpers { course_of }
+import ./helpers { course_of, pick }
 import ./model { CoursePlan, last_right_step, right_steps, shuffled_keys }
 import ./sketch { random_tree, sketch }
 
@@ -149,8 +149,6 @@ fn random_text(alphabet: Str, most: Int, edit rng: random.Rng) -> Text {
   text
 }
 
-fn one_of(choices: [Str], edit rng: random.Rng) -> Text { choices[rng.below(choices.size)] }
-
 // `file` with one more line, which has this number.
 fn with_line(file: Str, number: Int, line: Str) -> Text {
   var all = file.lines()
@@ -166,13 +164,13 @@ test "a line that ends with \"insert\" and a number begins a step, or is marked 
   file = random_file(pieces, edit rng)
   for _ in 0..10 {
     line = [
-      one_of(["", "Q1", "First,", "Step #1.", "tree.", "Start-", "然后："], edit rng),
+      pick(edit rng, ["", "Q1", "First,", "Step #1.", "tree.", "Start-", "然后："]),
       random_text(punctuation, 1, edit rng),
-      one_of(["insert", "Insert", "iNSERT"], edit rng),
+      pick(edit rng, ["insert", "Insert", "iNSERT"]),
       random_text(punctuation, 2, edit rng),
-      one_of(["7", "020", "3.5", "1 2", "２０"], edit rng),
+      pick(edit rng, ["7", "020", "3.5", "1 2", "２０"]),
       random_text(punctuation, 2, edit rng),
-      one_of(["", " # it splits"], edit rng),
+      pick(edit rng, ["", " # it splits"]),
     ].join("")
     number = 1 + rng.below(file.lines().size + 1)
     printed = report_on(with_line(file, number, line)).lines()
@@ -185,9 +183,9 @@ test "a line that ends with \"insert\" and a number begins a step, or is marked 
 test "keys after the label \"start\" are an unreadable start, unless another is drawn" (seed: u64) {
   var rng = random.new(seed)
   labeled = [
-    one_of(["Start", "  start", "\tSTART"], edit rng),
+    pick(edit rng, ["Start", "  start", "\tSTART"]),
     random_text(punctuation, 2, edit rng),
-    one_of(["10", "10 20", "10|20", "10 and 20", "１０"], edit rng),
+    pick(edit rng, ["10", "10 20", "10|20", "10 and 20", "１０"]),
     random_text(punctuation, 2, edit rng),
   ].join("")
 
@@ -219,7 +217,7 @@ fn readings(text: Str) -> List<grading.Reading> {
 
 test "an X is read as a * is between two rows of a drawing, and is skipped elsewhere" (seed: u64) {
   var rng = random.new(seed)
-  blank = one_of(["", "\n", "\u{a0}\n"], edit rng)
+  blank = pick(edit rng, ["", "\n", "\u{a0}\n"])
   file = random_file([], edit rng).replace("insert", "{blank}insert")
   drawn_lines = sheet.sections(file).map(section => {
     section.rows.filter(row => not unicode.trim(row.text).is_empty()).map(row => row.line)
@@ -227,7 +225,7 @@ test "an X is read as a * is between two rows of a drawing, and is skipped elsew
 
   for _ in 0..10 {
     line = " ".repeat(rng.below(9))
-      + one_of(["X", "x"], edit rng)
+      + pick(edit rng, ["X", "x"])
       + random_text("Xx  ._-/\\|", 4, edit rng)
     number = 1 + rng.below(file.lines().size + 1)
     is_inside =
@@ -255,11 +253,16 @@ test "the tree that's printed for a faulty step passes when it's copied in" (
   }
 }
 
-// The lines that end the report on `text`.
-fn compared(text: Str, set: Str) -> List<Text> {
+// `set` is the assignment. Boxes are large, so that nothing has to split.
+fn graded_against(set: Str, text: Str) -> (List<Graded>, Tally) {
   assigned = assignment.read(set, course_of(9))
   results = grading.grade(text, course_of(9), assigned.start)
-  counted = tally.of(results, assigned)
+  (results, tally.of(results, assigned))
+}
+
+// The lines that end the report on `text`.
+fn compared(text: Str, set: Str) -> List<Text> {
+  (results, counted) = graded_against(set, text)
   (unmatched(results, counted) + summary(results, counted)).lines().map(line => copy line)
 }
 
@@ -289,9 +292,8 @@ test "large counts in the summary have commas" {
 }
 
 fn row_for(name: Str, text: Str, set: Str) -> Text {
-  assigned = assignment.read(set, course_of(9))
-  results = grading.grade(text, course_of(9), assigned.start)
-  gradebook_row(name, results, tally.of(results, assigned))
+  (results, counted) = graded_against(set, text)
+  gradebook_row(name, results, counted)
 }
 
 test "a name in the gradebook is quoted only for a comma or a double quote" {

@@ -2,6 +2,7 @@
 // README.md describes. Every line is clear, because of the room that's kept around it. This shares
 // no code with the grader's reader or its layout.
 import random { Rng }
+import ./helpers { pick }
 import ./tree { Node }
 
 // One character of a line.
@@ -49,8 +50,6 @@ fn Sketch.paste(edit self, other: Sketch, row: Int, column: Int) {
 
   @width = max(@width, column + other.width)
 }
-
-fn pick(edit rng: Rng, choices: [Str]) -> Text { choices[rng.below(choices.size)] }
 
 pub fn outline(keys: [Int], edit rng: Rng) -> Outline {
   var inside = pick(edit rng, ["", "", " ", "   "]), labels = List<Label>()
