@@ -150,7 +150,7 @@ test "sliding a row of a correct drawing sideways never makes it a mistake" {
   expect verdict is :correct | :drawing_problem
 }
 
-test "a remark on either side of any row of a right step never makes it a mistake" (
+test "words on one side of any row of a right step never make it a mistake" (
   plan: CoursePlan,
   seed: u64,
 ) {

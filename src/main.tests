@@ -243,7 +243,7 @@ test "everyday headings are read" with scenarios {
   })
 }
 
-test "a fraction isn't a key, and a remark beside a box isn't a heading" with scenarios {
+test "a fraction isn't a key, and words beside a box aren't a heading" with scenarios {
   with_tool(() => {
     write_file("a.txt", "[1]\ninsert 3.5\n[1 3]\n")
     write_file("b.txt", "[10 20] (insert 30)\n[30]\n")
@@ -736,7 +736,7 @@ test "a heading doesn't vanish when punctuation touches \"insert\"" with scenari
   })
 }
 
-test "right work under such a heading is a drawing problem, and not a mistake" with scenarios {
+test "right work under a heading like \"Insert-20\" is a drawing problem" with scenarios {
   with_tool(() => {
     heading = each("Step 1.Insert 20", "Step 1\u{2014}insert 20", "Insert-20", "insert20")
     expect run_against("[10]\ninsert 20\n", "-k 2 --brief", "{heading}\n[10 20]\n")

@@ -36,7 +36,8 @@ fn all_matchings(keys: [Int], stated: [Int?], first: Int) -> List<List<(Int, Int
   found
 }
 
-// A slow model, written from the ticket's words.
+// A slow model, which tries every matching. The largest wins, and then the one with the earliest
+// steps.
 fn model_matching(keys: [Int], stated: [Int?]) -> Matching {
   best = all_matchings(keys, stated, 0).min_by(pairs => (-pairs.size, pairs.map(pair => pair.0)))
     else panic("the empty matching is always there")

@@ -39,7 +39,7 @@ test "a heading needs exactly one key" {
     == [:start, :insert(none)]
 }
 
-test "a heading that's followed by a box, a blank or a remark has no key" {
+test "a heading that's followed by a box, a blank or more words has no key" {
   expect headings(
     each("insert [30]", "insert 30 [10 | 30]", "insert ___", "insert 1/2", "insert 30 // easy")
   ) == [:start, :insert(none)]
