@@ -1,16 +1,10 @@
 import random
 import ./helpers { course_of, drawing_of, tree_of }
+import ./homework { verdicts }
 import ./layout
 import ./model { CoursePlan, last_right_step, right_steps, shuffled_keys }
 import ./reader_model { tree_shown }
 import ./sketch { random_tree, sketch }
-
-// Each result's verdict, with a star if it comes with a correct tree.
-fn verdicts(text: Str, assigned: Drawing? = none) -> Text {
-  grade(text, course_of(2), assigned)
-    .map(graded => "{graded.verdict.name}{if graded.correction is none { "" } else { "*" }}")
-    .join(" ")
-}
 
 test "a file starts from its first drawing, or from the empty tree" {
   expect verdicts("insert 1\n[1]\ninsert 2\n[1 2]") == "correct correct correct"

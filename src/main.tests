@@ -3,6 +3,10 @@ import random
 import server/scenarios { CommandResult, run_command, start_command, write_file }
 import ./helpers { drawing_of }
 import ./model { CoursePlan, right_steps, shuffled_keys }
+import ./tool {
+  exit_code, is_wrong_option, refusal, run_against, step_30, step_40, step_50, three_keys,
+  with_tool, write_extra_steps,
+}
 import ./tree
 
 // Right if the lower of two middle keys may move up.
@@ -13,19 +17,6 @@ const lopsided_split = "[1 2 3 4]\ninsert 5\n  [2]\n /   \\\n[1] [3 4 5]\n"
 
 // Right if a full box splits before the key goes in.
 const early_split = "[1 2 3 4]\ninsert 0\n    [3]\n   /   \\\n[0 1 2] [4]\n"
-
-fn with_tool(scene: fn()) {
-  scenarios.run(
-    main,
-    autostart: false,
-    files: [("good", "insert 1\n[1]\n"), ("wrong", "insert 1\n[2]\n"), ("messy", "insert 1\n[1\n")],
-    scene,
-  )
-}
-
-fn exit_code(arguments: Str, input: Str = "") -> Int {
-  run_command(arguments, input: input).exit_code
-}
 
 test "a file's report has its drawings and a summary" with scenarios {
   with_tool(() => {
@@ -314,18 +305,6 @@ test "files that are refused leave the others' reports as they were" (
   })
 }
 
-const three_keys = "[10 20]\ninsert 30\ninsert 40\ninsert 50\n"
-
-// The right steps for that assignment, with -k 2.
-const step_30 = "insert 30\n   [20]\n   /  \\\n[10]  [30]\n"
-const step_40 = "insert 40\n   [20]\n   /  \\\n[10]  [30 40]\n"
-const step_50 = "insert 50\n   __[20 40]_\n  /     |    \\\n[10]  [30]  [50]\n"
-
-fn run_against(set: [u8], arguments: Str, input: Str = "") -> CommandResult {
-  write_file("set.txt", set)
-  run_command("--assignment set.txt {arguments}", input: input)
-}
-
 test "a file with no start is graded from the assigned tree" with scenarios {
   report = """
     Step 1, insert 30 (line 1): mistake
@@ -435,10 +414,6 @@ test "a student needn't split as the worked solution does" with scenarios {
       "insert 40\n      [30]\n      /  \\\n[10 20]  [40]\n",
     ) == CommandResult { stdout: "-: 1 of 1 assigned step correct\n" }
   })
-}
-
-fn refusal(reason: Str) -> CommandResult {
-  CommandResult { exit_code: 2, stderr: "treegrade: assignment \"set.txt\"{reason}\n" }
 }
 
 test "a refused assignment gets one line, and nothing is graded" with scenarios {
@@ -764,13 +739,6 @@ test "a labeled starting tree doesn't vanish" with scenarios {
   })
 }
 
-// Whether nothing was graded, and the error's message begins with `opening`.
-fn is_wrong_option(result: CommandResult, opening: Str) -> Bool {
-  result.exit_code == 2
-    and result.stdout == ""
-    and result.stderr.starts_with("treegrade: {opening}")
-}
-
 test "a file's name can't replace the assignment" with scenarios {
   with_tool(() => {
     write_file("ann.txt", "insert 5\n[5]\n")
@@ -819,15 +787,6 @@ test "standard input can't be named twice" with scenarios {
     result = run_command("-k 2 --brief {files}", input: "insert 1\n[1]\n")
     expect is_wrong_option(result, "- was given twice")
   })
-}
-
-// Files that do the one assigned step, 30 into [10 20], and some more.
-fn write_extra_steps() {
-  step_60 = "insert 60\n   __[20 40]_\n  /     |    \\\n[10]  [30]  [50 60]\n"
-  write_file("dodge.txt", "insert\n[]\ninsert 30\n[30]\n")
-  write_file("keen.txt", "{step_30}{step_40}")
-  write_file("smudged.txt", "{step_30}insert 40\n[10 x]\n{step_50}{step_60}")
-  write_file("other.txt", "[10]\ninsert 30\n[10 30]\ninsert 40\n[10 30 40]\n")
 }
 
 test "the gradebook counts the extra steps that aren't correct" with scenarios {

@@ -1,15 +1,12 @@
 import csv
-import printf
 import random
-import ./assignment
-import ./grading
 import ./helpers { course_of, pick }
-import ./model { CoursePlan, last_right_step, right_steps, shuffled_keys }
+import ./homework {
+  Piece, graded_against, plain_words, punctuation, random_file, random_text, report_on, summary_of,
+  with_line,
+}
+import ./model { CoursePlan, last_right_step }
 import ./sketch { random_tree, sketch }
-
-fn report_on(text: Str) -> Text { annotated(grading.grade(text, course_of(2)), course_of(2)) }
-
-fn summary_of(text: Str) -> Text { summary(grading.grade(text, course_of(2))) }
 
 test "a mistake is marked, and corrected" {
   expect report_on("[1 2]\ninsert 3\n[1 2 3]").lines() == [
@@ -58,24 +55,6 @@ test "the summary counts each kind of step" {
     == "no steps, since no heading says \"insert KEY\", a mistake in the starting tree"
 }
 
-table Piece | text: Str {
-  box       | "[1 2]"
-  small_box | "[3]"
-  open      | "["
-  close     | "]"
-  digit     | "7"
-  space     | " "
-  left      | "/"
-  down      | "|"
-  right     | "\\"
-  across    | "_"
-  border    | "+-+"
-  newline   | "\n"
-  heading   | "\ninsert 3\n"
-  comment   | "#"
-  wide      | "木"
-}
-
 test "any file gets a report" (pieces: List<Piece>, noise: Text) {
   text = pieces.map(piece => piece.text).join("")
   for file in [text, text + noise] {
@@ -92,32 +71,6 @@ fn without_line_numbers(take results: List<Graded>) -> List<Graded> {
   }
 
   unnumbered
-}
-
-const plain_words: List<Text> = [
-  "Name: Ann O'Lee-Díaz",
-  "Date: 1/8/2027",
-  "Листья",
-  "王芳",
-  "Xu",
-  "Step #2",
-  "I inserted 3, and/or 7 (I think).",
-  "Start with 1 and 2.  # [9]",
-]
-
-// Some steps in a student's style, mostly right, with a scribble before or after them.
-fn random_file(pieces: [Piece], edit rng: random.Rng) -> Text {
-  var text = if rng.below(2) == 0 { "start\n" } else { "" }
-  keys = shuffled_keys(rng.below(8), rng.next())
-  for right in right_steps(keys, course_of(2), edit rng) {
-    root = if rng.below(4) == 0 { random_tree(edit rng, 1) } else { right.after }
-    var drawn = sketch(root, edit rng)
-    if rng.below(4) == 0 { drawn.smudge(edit rng) }
-    text.add("insert {right.key}\n\n{drawn.rows().join("\n")}\n")
-  }
-
-  scribble = pieces.map(piece => piece.text).join("")
-  if rng.below(2) == 0 { "{text}{scribble}\n" } else { "{scribble}\n{text}" }
 }
 
 test "remarks in plain words change nothing but the line numbers" (pieces: List<Piece>, seed: u64) {
@@ -137,23 +90,6 @@ test "remarks in plain words change nothing but the line numbers" (pieces: List<
   expect report_on(remarked) == report_on(commented)
   expect without_line_numbers(grading.grade(remarked, course_of(2)))
     == without_line_numbers(grading.grade(file, course_of(2)))
-}
-
-// Neither letters nor digits. A # is left out, since it would begin a comment.
-const punctuation = " \t\u{a0}!\"$%&'()*+,-./:;<=>?@[\\]^_`\{|}~—：，。→│\u{200b}"
-
-fn random_text(alphabet: Str, most: Int, edit rng: random.Rng) -> Text {
-  chars = alphabet.char_list()
-  var text = ""
-  for _ in 0..rng.below(most + 1) { text.push_char(chars[rng.below(chars.size)]) }
-  text
-}
-
-// `file` with one more line, which has this number.
-fn with_line(file: Str, number: Int, line: Str) -> Text {
-  var all = file.lines()
-  all.insert(number - 1, line)
-  all.join("\n")
 }
 
 test "a line that ends with \"insert\" and a number begins a step, or is marked as a problem" (
@@ -251,13 +187,6 @@ test "the tree that's printed for a faulty step passes when it's copied in" (
     copied = offer.lines().filter(line => line.starts_with("    ")).join("\n")
     expect summary(grading.grade(start + copied, course)) == "1 of 1 step correct"
   }
-}
-
-// `set` is the assignment. Boxes are large, so that nothing has to split.
-fn graded_against(set: Str, text: Str) -> (List<Graded>, Tally) {
-  assigned = assignment.read(set, course_of(9))
-  results = grading.grade(text, course_of(9), assigned.start)
-  (results, tally.of(results, assigned))
 }
 
 // The lines that end the report on `text`.
