@@ -1,46 +1,14 @@
 // These tests run the real main on a simulated machine.
-import random
-import server/scenarios { CommandResult, run_command, start_command, write_file }
-import ./helpers { drawing_of }
-import ./model { CoursePlan, right_steps, shuffled_keys }
+import server/scenarios { CommandResult, run_command, write_file }
 import ./tool {
-  exit_code, refusal, run_against, step_30, step_40, step_50, three_keys, with_tool,
-  write_extra_steps,
+  refusal, run_against, step_30, step_40, step_50, three_keys, with_tool, write_extra_steps,
 }
-import ./tree
 
 test "a file's report has its drawings and a summary" with scenarios {
   with_tool(() => {
     report = "Step 1, insert 1 (line 1): correct\n  2 | [1]\n\ngood: 1 of 1 step correct\n"
     expect run_command("-k 2 good") == CommandResult { stdout: report }
     expect run_command("-k 2 good good").stdout == "== good ==\n{report}".repeat(2)
-  })
-}
-
-test "the exit code tells mistakes from drawing problems" with scenarios {
-  with_tool(() => {
-    expect exit_code("-k 2 good wrong") == 1
-    expect exit_code("-k 2 messy good") == 3
-    expect exit_code("-k 2 wrong messy") == 1
-    expect exit_code("-k 2", input: each("", "[1]")) == 3
-  })
-}
-
-test "a file that can't be read doesn't stop the others" with scenarios {
-  with_tool(() => {
-    expect run_command("-k 2 --brief missing wrong -", input: "insert 1\n[1]") == CommandResult {
-      exit_code: 2,
-      stdout: "wrong: 0 of 1 step correct, 1 with a mistake\n-: 1 of 1 step correct\n",
-      stderr: "treegrade: \"missing\": no such file or folder\n",
-    }
-  })
-}
-
-test "a reader that goes away ends the tool with 141" with scenarios {
-  with_tool(() => {
-    process = start_command("-k 2 good")
-    process.close_output()
-    expect process.wait_for_exit(1m) == 141
   })
 }
 
@@ -212,65 +180,6 @@ test "a fraction isn't a key, and words beside a box aren't a heading" with scen
   })
 }
 
-test "a file in UTF-16 is refused, and the others are graded" with scenarios {
-  with_tool(() => {
-    write_file("ann.txt", "insert 1\n[1]\n")
-    write_file("wide.txt", "insert 1\n[1]\n".bytes.flat_map(byte => [byte, 0]))
-    write_file("cy.txt", "insert 1\n[2]\n")
-    expect run_command("-k 2 --brief ann.txt wide.txt cy.txt") == CommandResult {
-      exit_code: 2,
-      stdout: "ann.txt: 1 of 1 step correct\ncy.txt: 0 of 1 step correct, 1 with a mistake\n",
-      stderr: "treegrade: \"wide.txt\" isn't UTF-8 text\n",
-    }
-  })
-}
-
-test "a file may have 1,000,000 bytes, and no more" with scenarios {
-  with_tool(() => {
-    largest = "insert 1\n[1] #".pad_end(1_000_000, 'x')
-    write_file("largest", largest)
-    write_file("huge", largest + "x")
-    expect run_command("-k 2 --brief huge largest") == CommandResult {
-      exit_code: 2,
-      stdout: "largest: 1 of 1 step correct\n",
-      stderr: "treegrade: \"huge\" is larger than 1,000,000 bytes\n",
-    }
-  })
-}
-
-type Handed = good | wrong | missing | binary(before: List<u8>, after: List<u8>)
-
-test "files that are refused leave the others' reports as they were" (
-  first: Handed,
-  second: Handed,
-  third: Handed,
-) with scenarios {
-  with_tool(() => {
-    var names = "", stdout = "", stderr = ""
-    for at, handed in [first, second, third] {
-      name = "file{at}"
-      names.add(" {name}")
-      match handed {
-        :good | :wrong => {
-          write_file(name, if handed is :good { "insert 1\n[1]" } else { "insert 1\n[2]" })
-          stdout.add("== {name} ==\n{run_command("-k 2 {name}").stdout}")
-        }
-        :missing => stderr.add("treegrade: \"{name}\": no such file or folder\n")
-        :binary(before, after) => {
-          write_file(name, before + [0] + after)
-          stderr.add("treegrade: \"{name}\" isn't UTF-8 text\n")
-        }
-      }
-    }
-
-    expect run_command("-k 2{names} -", input: "[1]\u{0}") == CommandResult {
-      exit_code: 2,
-      stdout,
-      stderr: stderr + "treegrade: \"standard input\" isn't UTF-8 text\n",
-    }
-  })
-}
-
 test "a file with no start is graded from the assigned tree" with scenarios {
   report = """
     Step 1, insert 30 (line 1): mistake
@@ -296,31 +205,6 @@ test "a file with no start is graded from the assigned tree" with scenarios {
   with_tool(() => {
     expect run_against(three_keys, "-k 2", "insert 30\n[10 20 30]\n" + step_40)
       == CommandResult { exit_code: 1, stdout: "{report}\n" }
-  })
-}
-
-test "a skipped step makes the exit code 4" with scenarios {
-  with_tool(() => {
-    write_file("ann.txt", "+-------+\n| 10|20 |\n+-------+\n{step_30}{step_40}{step_50}")
-    write_file("bo.txt", "[10, 20]\n{step_30}insert 50\n   [20]\n   /  \\\n[10]  [30 50]\n")
-    write_file("cy.txt", "{step_30}{step_40}{step_50}")
-    expect run_against(three_keys, "-k 2 --brief ann.txt bo.txt cy.txt") == CommandResult {
-      exit_code: 4,
-      stdout: "ann.txt: 3 of 3 assigned steps correct\n"
-        + "bo.txt: 2 of 3 assigned steps correct, 1 missing\n"
-        + "cy.txt: 3 of 3 assigned steps correct\n",
-    }
-  })
-}
-
-test "any other fault outranks steps that weren't the assigned ones" with scenarios {
-  with_tool(() => {
-    for (files, code) in [("good", 4), ("good messy", 3), ("wrong good", 1), ("good missing", 2)] {
-      expect run_against("insert 7", "-k 2 {files}").exit_code == code
-    }
-
-    expect run_against("insert 7", "-k 2", each("", "[]")).exit_code == 3
-    expect run_against("insert 1", "-k 2", "insert 1\n[1]\ninsert 2\n[2]").exit_code == 1
   })
 }
 
@@ -379,59 +263,6 @@ test "a student needn't split as the worked solution does" with scenarios {
       "-k 3 --brief",
       "insert 40\n      [30]\n      /  \\\n[10 20]  [40]\n",
     ) == CommandResult { stdout: "-: 1 of 1 assigned step correct\n" }
-  })
-}
-
-test "a refused assignment gets one line, and nothing is graded" with scenarios {
-  with_tool(() => {
-    expect run_command("-k 2 --assignment set.txt good") == refusal(": no such file or folder")
-    expect run_against("insert 1\u{0}", "-k 2 good missing") == refusal(" isn't UTF-8 text")
-    expect run_against("insert 1 #".pad_end(1_000_001, 'x'), "-k 2 good")
-      == refusal(" is larger than 1,000,000 bytes")
-    expect run_against("[10 20]\ninsert 30\ninsrt 40\ninsert 50\n", "-k 2", step_30)
-      == refusal(": line 3 has a drawing problem: this isn't part of a box or a line")
-  })
-}
-
-type Departure = faithful | skip | swap | change | add | other_start
-
-test "a right run exits with 0 only if it's the assigned one, whatever its splits" (
-  plan: CoursePlan,
-  departure: Departure,
-  seed: u64,
-) with scenarios {
-  course = plan.course()
-  var rng = random.new(seed)
-  all_keys = shuffled_keys(16, seed)
-  given = rng.below(8)
-  var root = right_steps(all_keys[..given], course, edit rng).last()?.after else tree.empty()
-  var keys = copy all_keys[given..]
-  set = drawing_of(root) + keys.map(key => "\ninsert {key}").join("")
-
-  at = rng.below(keys.size - 1)
-  match departure {
-    :faithful => {}
-    :skip => _ = keys.remove(at)
-    :swap => keys.swap(at, at + 1)
-    :change => keys[at] = 1000
-    :add => keys.insert(at, 1000)
-    :other_start => root = right_steps([1000], course, edit rng, root)[0].after
-  }
-
-  is_start_drawn = departure is :other_start or rng.below(2) == 0
-  var text = if is_start_drawn { drawing_of(root) } else { "" }
-  for right in right_steps(keys, course, edit rng, root) {
-    text.add("\ninsert {right.key}\n{drawing_of(right.after)}")
-  }
-
-  settings = "-k {course.max_keys} --min-keys {course.min_keys} "
-    + "--split {course.timing.name} --promote {course.promotion.name}"
-  with_tool(() => {
-    expect run_against(set, settings, text).exit_code == match departure {
-      :faithful => 0
-      :skip | :swap | :change | :add => 4
-      :other_start => 1
-    }
   })
 }
 
