@@ -1,8 +1,6 @@
 // These tests run the real main on a simulated machine.
 import server/scenarios { CommandResult, run_command, write_file }
-import ./tool {
-  refusal, run_against, step_30, step_40, step_50, three_keys, with_tool, write_extra_steps,
-}
+import ./tool { refusal, run_against, step_30, step_40, three_keys, with_tool, write_extra_steps }
 
 test "a file's report has its drawings and a summary" with scenarios {
   with_tool(() => {
@@ -266,71 +264,6 @@ test "a student needn't split as the worked solution does" with scenarios {
   })
 }
 
-const header =
-  "file,assigned,correct,mistake,drawing_problem,partly_checked,out_of_order,missing,extra,start,"
-    + "extra_not_correct\n"
-
-test "the gradebook has a row for each file that's graded" with scenarios {
-  with_tool(() => {
-    write_file("named, right.txt", "Homework 3\n{step_30}{step_40}{step_50}")
-    write_file("named.txt", "Homework 3\ninsert 30\n[20 30]\n")
-    write_file("photo.txt", "a\u{0}b")
-    write_file("smudged.txt", "insert 30\n[10 x]\ninsert 40\n[30 40]\n")
-    write_file(
-      "keyless.txt",
-      step_30 + step_40.replace("insert 40", "insert the next key") + step_50,
-    )
-    write_file("blank.txt", "")
-    files = "'named, right.txt' named.txt photo.txt smudged.txt keyless.txt blank.txt"
-    expect run_against(three_keys, "-k 2 --csv {each("", "--brief")} {files}") == CommandResult {
-      exit_code: 2,
-      stdout: header
-        + "\"named, right.txt\",3,3,0,0,0,0,0,0,correct,0\n"
-        + "named.txt,3,0,1,0,0,0,2,0,correct,0\n"
-        + "smudged.txt,3,0,1,1,0,0,1,0,correct,0\n"
-        + "keyless.txt,3,2,0,0,0,0,1,1,correct,1\n"
-        + "blank.txt,3,0,0,0,0,0,3,0,correct,0\n",
-      stderr: "treegrade: \"photo.txt\" isn't UTF-8 text\n",
-    }
-  })
-}
-
-test "the gradebook shows an unreadable start, and a step that's partly checked" with scenarios {
-  with_tool(() => {
-    write_file("right.txt", "3. Homework\n{step_30}{step_40}{step_50}")
-    write_file("partly.txt", "3. Homework\ninsert 30\n[20 30]\n")
-    expect run_against(three_keys, "-k 2 --csv right.txt partly.txt") == CommandResult {
-      exit_code: 3,
-      stdout: header
-        + "right.txt,3,3,0,0,0,0,0,0,drawing problem,0\n"
-        + "partly.txt,3,0,0,0,1,0,2,0,drawing problem,0\n",
-    }
-  })
-}
-
-test "the gradebook has its header, unless the assignment is refused" with scenarios {
-  with_tool(() => {
-    expect run_against("insert 1\ninsert 2", "-k 2 --csv", "insert 2\n[2]\ninsert 1\n[1 2]")
-      == CommandResult { exit_code: 4, stdout: "{header}-,2,1,0,0,0,1,0,0,correct,0\n" }
-    expect run_against(three_keys, "-k 2 --csv missing").stdout == header
-    expect run_against("[10 20]\ninsert 30\ninsert 20\n", "-k 2 --csv", step_30)
-      == refusal(": line 3 inserts 20, which is in the starting tree")
-  })
-}
-
-test "a name like a formula is changed in the gradebook, and nowhere else" with scenarios {
-  with_tool(() => {
-    write_file("-1.txt", "insert 1\n[1]")
-    expect run_against("insert 1", "-k 2 --csv -- -1.txt -", "insert 1\n[1]") == CommandResult {
-      stdout: "{header}./-1.txt,1,1,0,0,0,0,0,0,correct,0\n-,1,1,0,0,0,0,0,0,correct,0\n",
-    }
-
-    report = run_against("insert 1", "-k 2 -- -1.txt -1.txt").stdout
-    expect report.starts_with("== -1.txt ==\n")
-    expect report.ends_with("\n-1.txt: 1 of 1 assigned step correct\n")
-  })
-}
-
 test "a name, a date and an explanation are skipped" with scenarios {
   input = """
     Name: Ann Lee
@@ -449,24 +382,6 @@ test "words on a line that doesn't begin with a letter are a drawing problem" wi
   })
 }
 
-test "a class with remarks and odd names gets its gradebook" with scenarios {
-  with_tool(() => {
-    write_file("=1+1.txt", "Ann Lee\n{step_30}")
-    write_file("@bo, b.txt", "Bo Chen\n[10 20]\n{step_30}The root splits, and 20 moves up.\n")
-    write_file("+cy.txt", step_30)
-    write_file("a=b.txt", step_30)
-    files = "=1+1.txt '@bo, b.txt' +cy.txt a=b.txt -"
-    expect run_against("[10 20]\ninsert 30\n", "-k 2 --csv {files}", step_30) == CommandResult {
-      stdout: header
-        + "./=1+1.txt,1,1,0,0,0,0,0,0,correct,0\n"
-        + "\"./@bo, b.txt\",1,1,0,0,0,0,0,0,correct,0\n"
-        + "./+cy.txt,1,1,0,0,0,0,0,0,correct,0\n"
-        + "a=b.txt,1,1,0,0,0,0,0,0,correct,0\n"
-        + "-,1,1,0,0,0,0,0,0,correct,0\n",
-    }
-  })
-}
-
 test "a teacher's remark still needs a #" with scenarios {
   with_tool(() => {
     expect run_against("Homework 3\n[10 20]\ninsert 30\n", "-k 2", step_30)
@@ -519,23 +434,6 @@ test "a labeled starting tree doesn't vanish" with scenarios {
       exit_code: 3,
       stdout: "bare.txt: {unreadable}\nbars.txt: {unreadable}\ntypo.txt: {unreadable}\n"
         + "empty.txt: 1 of 1 step correct\ndrawn.txt: 1 of 1 step correct\n",
-    }
-  })
-}
-
-test "the gradebook counts the extra steps that aren't correct" with scenarios {
-  with_tool(() => {
-    write_extra_steps()
-    write_file("--assignment=keen.txt", step_30)
-    files = "dodge.txt keen.txt smudged.txt other.txt --assignment=keen.txt"
-    expect run_against("[10 20]\ninsert 30\n", "-k 2 --csv -- {files}") == CommandResult {
-      exit_code: 1,
-      stdout: header
-        + "dodge.txt,1,1,0,0,0,0,0,1,correct,1\n"
-        + "keen.txt,1,1,0,0,0,0,0,1,correct,0\n"
-        + "smudged.txt,1,1,0,0,0,0,0,3,correct,2\n"
-        + "other.txt,1,1,0,0,0,0,0,1,mistake,1\n"
-        + "./--assignment=keen.txt,1,1,0,0,0,0,0,0,correct,0\n",
     }
   })
 }

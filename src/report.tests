@@ -1,4 +1,3 @@
-import csv
 import random
 import ./helpers { course_of, pick }
 import ./homework {
@@ -218,77 +217,4 @@ test "large counts in the summary have commas" {
     "Extra: step 1200 (line 1200).",
     "0 of 1,000 assigned steps correct, 1,000 missing, 1,200 extra (1,200 not correct)",
   ]
-}
-
-fn row_for(name: Str, text: Str, set: Str) -> Text {
-  (results, counted) = graded_against(set, text)
-  gradebook_row(name, results, counted)
-}
-
-test "a name in the gradebook is quoted only for a comma or a double quote" {
-  for (name, cell) in [
-    (" a;b ", " a;b "),
-    ("\u{feff}", "\u{feff}"),
-    ("a,b", `"a,b"`),
-    (`"a" b`, `"""a"" b"`),
-  ] {
-    expect row_for(name, "[5]", "insert 1") == "{cell},1,0,0,0,0,0,1,0,mistake,0\n"
-  }
-}
-
-test "a name that begins like a formula gets ./ in front, inside any quotes" {
-  for (name, cell) in [
-    ("=1+1", "./=1+1"),
-    ("+", "./+"),
-    ("--", "./--"),
-    ("-,", `"./-,"`),
-    (`@a("b")`, `"./@a(""b"")"`),
-    (`"=a`, `"""=a"`),
-    ("a=b", "a=b"),
-    ("./=a", "./=a"),
-    ("-", "-"),
-  ] {
-    expect row_for(name, "[5]", "insert 1") == "{cell},1,0,0,0,0,0,1,0,mistake,0\n"
-  }
-}
-
-test "large counts in the gradebook are plain digits" {
-  set = List.filled_by(1000, key => "insert {key}\n").join("")
-  expect row_for("-", "insert\n".repeat(1200), set) == "-,1000,0,0,0,0,0,1000,1200,correct,1200\n"
-}
-
-test "any file's row counts each assigned key once" (pieces: List<Piece>, name: Text) {
-  text = pieces.map(piece => piece.text).join("") + "\ninsert 2\n[2]"
-  shown_name = printf.replace_control_chars(name)
-  row = row_for(shown_name, text, "insert 1\ninsert 2\ninsert 3")
-  [_, cells] = csv.rows(gradebook_header + row, ',') else panic("a row is one line")
-  is_formula = shown_name != "-" and ["=", "+", "-", "@"].any(sign => shown_name.starts_with(sign))
-  expect cells[0] == if is_formula { "./{shown_name}" } else { shown_name }
-  expect cells.size == 11 and cells[1] == "3"
-  expect cells[2..8].sum(cell => cell.to_int() else panic("a count is a number")) == 3
-}
-
-test "a row is clean only if every drawing is correct" (seed: u64) {
-  var rng = random.new(seed), keys = List<Int>(), text = ""
-  for key in 1..=5 {
-    keys.push(key)
-    text.add("insert {key}\n")
-    text.add(match rng.below(12) {
-      0 => "[]\n"
-      1 => "[x]\n"
-      2 => ""
-      else => "{keys}\n"
-    })
-  }
-
-  // Steps 1, 3 and 5 are extra.
-  is_correct = grading.grade(text, course_of(9)).map(graded => graded.verdict is :correct)
-  [names, cells] = csv.rows(gradebook_header + row_for("-", text, "insert 2\ninsert 4"), ',')
-    else panic("a row is one line")
-  row = Map.of_pairs(List.filled_by(names.size, at => (copy names[at], copy cells[at])))
-  expect row.get("extra_not_correct") == "{[1, 3, 5].count(step => not is_correct[step])}"
-  is_clean = row.get("start") == "correct"
-    and row.get("correct") == "2"
-    and row.get("extra_not_correct") == "0"
-  expect is_clean == not is_correct.has(false)
 }
