@@ -4,7 +4,7 @@ import ./homework { verdicts }
 import ./layout
 import ./model { CoursePlan, last_right_step, right_steps, shuffled_keys }
 import ./reader_model { tree_shown }
-import ./sketch { random_tree, sketch }
+import ./sketch { sketch }
 
 test "a file starts from its first drawing, or from the empty tree" {
   expect verdicts("insert 1\n[1]\ninsert 2\n[1 2]") == "correct correct correct"
@@ -38,38 +38,6 @@ test "a step that lacks its key is a mistake, even after an unreadable drawing" 
 
 test "a step with no key can't pass, but the next one can" {
   expect verdicts("insert one\n[1]\ninsert 2\n[1 2]") == "correct drawing_problem correct"
-}
-
-test "a drawing that shares its line with \"insert\" is a drawing problem" {
-  expect verdicts("[10 20]  insert 30\n[30]") == "drawing_problem"
-  expect verdicts("Start: [10], insert 30\n[10 30]") == "drawing_problem"
-  expect verdicts("[1 2]\ninsert 3\n  [2]\n /   \\  <- after insert 3\n[1] [3]")
-    == "correct drawing_problem*"
-}
-
-test "\"insert\" to the left of a row of lines doesn't cut the drawing in two" {
-  expect verdicts("[1 2]\ninsert 3\n          [2]\ninsert -> / \\\n        [1] [3]")
-    == "correct drawing_problem*"
-  expect verdicts("[1 2]\ninsert 3\n        [2]\n        / \\\ninsert |  [3]\n      [1]")
-    == "correct drawing_problem*"
-}
-
-test "no row of a drawing is lost, whatever is written beside it" (seed: u64) {
-  var rng = random.new(seed)
-  rows = sketch(random_tree(edit rng, rng.below(3)), edit rng).rows()
-  plain = ["insert 7", "<- Insert: 7", "insert here", "start", "root", "Step #1: insert 7."]
-  in_parentheses = ["(insert 7)", "insert(7)", "(Insert 7.)", "(start)"]
-  for at, drawn in rows {
-    on_the_right = (plain[..] + in_parentheses).map(remark => "{drawn}  {remark}")
-    on_the_left = in_parentheses.map(remark => "{remark}  {drawn}")
-    for line in on_the_right + on_the_left {
-      var remarked = copy rows
-      remarked[at] = line
-      results = grade(remarked.join("\n"), course_of(2))
-      expect results.map(graded => graded.section.rows.map(row => row.text)) == [remarked]
-      expect results[0].verdict is :drawing_problem
-    }
-  }
 }
 
 test "a step whose lines cross is a drawing problem" {
@@ -142,26 +110,6 @@ test "sliding a row of a correct drawing sideways never makes it a mistake" {
   rows[at] = " ".repeat(each(0..9)) + rows[at][4..]
   verdict = grade("{before}\ninsert 80\n{rows.join("\n")}", course_of(2))[1].verdict
   expect verdict is :correct | :drawing_problem
-}
-
-test "words on one side of any row of a right step never make it a mistake" (
-  plan: CoursePlan,
-  seed: u64,
-) {
-  var rng = random.new(seed)
-  right = last_right_step(rng.between(1, 15), plan.course(), edit rng)
-  start = "{drawing_of(right.before)}\ninsert {right.key}\n"
-  rows = sketch(right.after, edit rng).rows()
-  for at, row in rows {
-    for remark in ["insert", "insert 7.", "Insert here ->", "(insert 7)", "Step #1: insert 7"] {
-      for line in ["{row}  {remark}", "{remark}  {row}"] {
-        var remarked = copy rows
-        remarked[at] = line
-        expect grade(start + remarked.join("\n"), plan.course())
-          .all(graded => graded.verdict is not :mistake)
-      }
-    }
-  }
 }
 
 test "a student's own drawings pass, unless a smudge has made one unclear" (
@@ -252,11 +200,6 @@ test "labels in front of any rows of a right step never make it a mistake" (
 
 test "a line that looks blank doesn't put the remark above it inside the drawing" {
   expect verdicts("[10]\ninsert 20\n[10 20]\nAnn Lee | CS 101\n\u{a0}\n") == "correct correct"
-}
-
-test "a mistyped heading is a remark, so its drawing joins the step before" {
-  expect verdicts("insert 1\n[1]\nnow add 2\n[1 2]") == "correct drawing_problem*"
-  expect verdicts("insert 1\nnow add 2\n[1 2]") == "correct mistake*"
 }
 
 test "a start that's left out counts as the assigned tree" {

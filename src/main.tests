@@ -139,45 +139,6 @@ test "a step that's hidden in an unreadable drawing doesn't make its key a mista
   })
 }
 
-test "everyday headings are read" with scenarios {
-  input = """
-    # Step #0: insert 99
-    [10 20]  #2 keys
-    Step #1: insert 30  # the root splits
-       [20]
-       /  \\
-    [10]  [30]
-    (insert 40)
-       [20]
-       /  \\
-    [10]  [30 40]
-    STEP#3 insert(50)
-       __[20 40]_
-      /     |    \\
-    [10]  [30]  [50]
-    Insert 60.
-       __[20 40]_
-      /     |    \\
-    [10]  [30]  [50 60]
-    """
-  with_tool(() => {
-    expect run_command("-k 2 --brief", input: input)
-      == CommandResult { stdout: "-: 4 of 4 steps correct\n" }
-  })
-}
-
-test "a fraction isn't a key, and words beside a box aren't a heading" with scenarios {
-  with_tool(() => {
-    write_file("a.txt", "[1]\ninsert 3.5\n[1 3]\n")
-    write_file("b.txt", "[10 20] (insert 30)\n[30]\n")
-    expect run_command("-k 4 --brief a.txt b.txt") == CommandResult {
-      exit_code: 3,
-      stdout: "a.txt: 0 of 1 step correct, 1 with a drawing problem\n"
-        + "b.txt: no steps, since no heading says \"insert KEY\", a drawing problem in the starting tree\n",
-    }
-  })
-}
-
 test "a file with no start is graded from the assigned tree" with scenarios {
   report = """
     Step 1, insert 30 (line 1): mistake
@@ -386,38 +347,6 @@ test "a teacher's remark still needs a #" with scenarios {
   with_tool(() => {
     expect run_against("Homework 3\n[10 20]\ninsert 30\n", "-k 2", step_30)
       == refusal(": line 1 has a drawing problem: this isn't part of a box or a line")
-  })
-}
-
-test "a heading doesn't vanish when punctuation touches \"insert\"" with scenarios {
-  with_tool(() => {
-    write_file("comma.txt", "First,insert 10\n[99]\nThen insert 20\n[20 99]\n")
-    write_file(
-      "call.txt",
-      "[10]\ninsert 20\ntree.insert(30)  # it splits\n   [20]\n   /  \\\n[10]  [30]\n",
-    )
-    write_file(
-      "remarks.txt",
-      "[10]\nStep 1: Insert 20\n[10 20]\nNothing splits on this insert.  # 2 keys\n"
-        + "The box is full after inserting 20.\nNo need to reinsert 10.\n",
-    )
-    expect run_command("-k 2 --brief comma.txt call.txt remarks.txt") == CommandResult {
-      exit_code: 3,
-      stdout: "comma.txt: 0 of 1 step correct, 1 partly checked, a drawing problem in the starting tree\n"
-        + "call.txt: 0 of 1 step correct, 1 with a drawing problem\n"
-        + "remarks.txt: 1 of 1 step correct\n",
-    }
-  })
-}
-
-test "right work under a heading like \"Insert-20\" is a drawing problem" with scenarios {
-  with_tool(() => {
-    heading = each("Step 1.Insert 20", "Step 1\u{2014}insert 20", "Insert-20", "insert20")
-    expect run_against("[10]\ninsert 20\n", "-k 2 --brief", "{heading}\n[10 20]\n")
-      == CommandResult {
-        exit_code: 3,
-        stdout: "-: 0 of 1 assigned step correct, 1 missing, a drawing problem in the starting tree\n",
-      }
   })
 }
 

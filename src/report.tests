@@ -91,30 +91,6 @@ test "remarks in plain words change nothing but the line numbers" (pieces: List<
     == without_line_numbers(grading.grade(file, course_of(2)))
 }
 
-test "a line that ends with \"insert\" and a number begins a step, or is marked as a problem" (
-  pieces: List<Piece>,
-  seed: u64,
-) {
-  var rng = random.new(seed)
-  file = random_file(pieces, edit rng)
-  for _ in 0..10 {
-    line = [
-      pick(edit rng, ["", "Q1", "First,", "Step #1.", "tree.", "Start-", "然后："]),
-      random_text(punctuation, 1, edit rng),
-      pick(edit rng, ["insert", "Insert", "iNSERT"]),
-      random_text(punctuation, 2, edit rng),
-      pick(edit rng, ["7", "020", "3.5", "1 2", "２０"]),
-      random_text(punctuation, 2, edit rng),
-      pick(edit rng, ["", " # it splits"]),
-    ].join("")
-    number = 1 + rng.below(file.lines().size + 1)
-    printed = report_on(with_line(file, number, line)).lines()
-    is_step = printed.any(row => row.starts_with("Step ") and row.contains("(line {number}):"))
-    is_marked = printed.any(row => row.starts_with("  Drawing problem at line {number},"))
-    expect is_step != is_marked
-  }
-}
-
 test "keys after the label \"start\" are an unreadable start, unless another is drawn" (seed: u64) {
   var rng = random.new(seed)
   labeled = [

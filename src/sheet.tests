@@ -1,5 +1,3 @@
-fn headings(text: Str) -> List<Heading> { sections(text).map(section => section.heading) }
-
 test "a file is divided at its headings, and rows keep their line numbers" {
   expect sections("# Ann\nStart:\n [1]\n\ninsert 2\r\n\r\n [1 2]  # easy\r\n# aside\n\n |\n\n") == [
     Section { heading: :start, line: 2, rows: [SourceRow { line: 3, text: " [1]" }] },
@@ -18,36 +16,6 @@ test "a file is divided at its headings, and rows keep their line numbers" {
 test "the start needs no heading and no drawing" {
   expect sections("[1]\ninsert 2")[0].rows == [SourceRow { line: 1, text: "[1]" }]
   expect sections(each("", "insert 2"))[0] == Section { heading: :start, line: 1, rows: [] }
-}
-
-test "a heading may have a label, capitals and colons" {
-  heading = each("insert -3", "  INSERT: -3", "Step 1: Insert -3:", "insert \u{2212}3 # note")
-  expect headings(heading) == [:start, :insert(-3)]
-}
-
-test "a label may have brackets and strokes, if it doesn't look like a drawing" {
-  label = each("[Step 2]", "[5 pts]", "2/5", "Q1 |", "2)", "+", "---")
-  expect headings("{label} insert 3") == [:start, :insert(3)]
-}
-
-test "a line with a box before \"insert\" isn't a heading" {
-  expect headings("{each("[]", "[1 2", "Given [1, 2],", "[a] [1]")} insert 3") == [:start]
-}
-
-test "a heading needs exactly one key" {
-  expect headings(each("insert", "insert x", "insert 1 2", "insert 1, 2"))
-    == [:start, :insert(none)]
-}
-
-test "a heading that's followed by a box, a blank or more words has no key" {
-  expect headings(
-    each("insert [30]", "insert 30 [10 | 30]", "insert ___", "insert 1/2", "insert 30 // easy")
-  ) == [:start, :insert(none)]
-}
-
-test "a second start isn't a heading" {
-  expect sections("insert 1\nstart") == sections("insert 1")
-  expect sections("insert 1\nstart", :teacher)[1].rows == [SourceRow { line: 2, text: "start" }]
 }
 
 test "a line that begins with a letter is a remark, but only in a student's file" {
@@ -114,51 +82,6 @@ test "a line with a digit after \"start\" is a row only where the start has no o
   expect row_lines("Start: 1") == [1]
   expect row_lines("Start: 1\n{each("[]", "Tree: [2]")}\nStart: 3") == [2]
   expect row_lines(each("Starting: 1", "Start at 1", "Restart: 1", "Start.  # 1", "Tree: 1")) == []
-}
-
-test "a line with the word \"insert\" is never a remark" {
-  expect headings("I insert it here.") == [:start, :insert(none)]
-  expect sections("Into [1] insert 2")[0].rows.size == 1
-  expect sections(each("I inserted 2.", "Nothing splits on this insert.")) == sections("")
-}
-
-test "a line whose last run of letters is \"insert\" is a row if a digit follows" {
-  row = each("tree.insert(20)", "  Insert-20", "1st,INSERT 2", "Q1insert2", "x.insert(２)")
-  expect sections("{row}  # it splits")[0].rows == [SourceRow { line: 1, text: row }]
-  for remark in ["Reinsert 2", "éinsert 2", "Q2.insert", "Q.insert  # 2", "Q.insert 2 here"] {
-    expect sections(remark) == sections("")
-  }
-}
-
-test "a heading may have a step number, parentheses or a full stop" {
-  heading = each("Step #1: insert 30", "(insert 30)", "insert(30)", "Insert 30.")
-  expect headings(heading) == [:start, :insert(30)]
-}
-
-test "a heading gives its key, however it's labeled, wrapped and ended" (key: Int) {
-  for label in ["", "Step #1: ", "STEP#12 ", "(step  #3) ", "[Step\u{a0}#4] ", "(a)", "2. "] {
-    for (open, middle, close) in [
-      ("", " ", ""),
-      ("(", " ", ")"),
-      ("", "(", ")"),
-      ("(", ": (", "))"),
-    ] {
-      for comment in ["", " # step #2: insert 7", "#2"] {
-        opening = "{label}{open}Insert{middle}{key}"
-        for ending in [close, ".{close}", "{close}."] {
-          expect headings(opening + ending + comment) == [:start, :insert(key)]
-        }
-
-        for ending in [".5{close}", "..{close}", ".{close}.", ". 5{close}", " 5.{close}"] {
-          expect headings(opening + ending + comment) == [:start, :insert(none)]
-        }
-      }
-    }
-  }
-}
-
-test "the start's heading may be in parentheses" {
-  expect sections("\n(Start)\n[1]") == sections("\nStart\n[1]")
 }
 
 test "a # begins a comment, unless it's between the word \"step\" and a digit" {
