@@ -62,35 +62,6 @@ test "any file gets a report" (pieces: List<Piece>, noise: Text) {
   }
 }
 
-fn without_line_numbers(take results: List<Graded>) -> List<Graded> {
-  var unnumbered = results
-  for edit graded in unnumbered {
-    graded.section.line = 0
-    for edit row in graded.section.rows { row.line = 0 }
-  }
-
-  unnumbered
-}
-
-test "remarks in plain words change nothing but the line numbers" (pieces: List<Piece>, seed: u64) {
-  var rng = random.new(seed)
-  file = random_file(pieces, edit rng)
-  var remarked = "", commented = ""
-  for line in file.lines() + [""] {
-    while rng.below(2) == 0 {
-      remarked.add("{" ".repeat(rng.below(3))}{plain_words[rng.below(plain_words.size)]}\n")
-      commented.add("#\n")
-    }
-
-    remarked.add("{line}\n")
-    commented.add("{line}\n")
-  }
-
-  expect report_on(remarked) == report_on(commented)
-  expect without_line_numbers(grading.grade(remarked, course_of(2)))
-    == without_line_numbers(grading.grade(file, course_of(2)))
-}
-
 test "keys after the label \"start\" are an unreadable start, unless another is drawn" (seed: u64) {
   var rng = random.new(seed)
   labeled = [

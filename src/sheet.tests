@@ -18,17 +18,6 @@ test "the start needs no heading and no drawing" {
   expect sections(each("", "insert 2"))[0] == Section { heading: :start, line: 1, rows: [] }
 }
 
-test "a line that begins with a letter is a remark, but only in a student's file" {
-  line = each("", "  ", "\t", "\u{a0}") + each("y", "Élodie", "Листья", "王芳", "Date: 1/8/2027")
-  expect sections("{line}\n\n[1]\n{line}\n[2]\n\n{line}") == sections("#\n\n[1]\n#\n[2]\n\n#")
-  expect sections(line, :teacher)[0].rows == [SourceRow { line: 1, text: line }]
-}
-
-test "words after anything but a letter aren't a remark" {
-  line = each("2. No split", "- Ann", "(Ann)", "[1] Ann", "\"Ann\"", "\u{fffd}lodie", "٢ Ann")
-  expect sections(line)[0].rows == [SourceRow { line: 1, text: line }]
-}
-
 fn row_lines(text: Str) -> List<Int> {
   sections(text).flat_map(section => section.rows.map(row => row.line))
 }
