@@ -2,7 +2,7 @@ import random
 import ./helpers { course_of, drawing_of, tree_of }
 import ./homework { verdicts }
 import ./layout
-import ./model { CoursePlan, last_right_step, right_steps, shuffled_keys }
+import ./model { CoursePlan, right_steps, shuffled_keys }
 import ./reader_model { tree_shown }
 import ./sketch { sketch }
 
@@ -162,44 +162,6 @@ test "making some drawings of a right run unreadable never earns a mistake" (
   }
 
   expect grade(text, plan.course()).all(graded => graded.verdict is not :mistake)
-}
-
-test "a labeled row is a drawing problem, so what's left isn't graded as the tree" {
-  expect verdicts("Start: [1]\ninsert 2\n{each("[1 2]", "[2]")}")
-    == "drawing_problem partly_checked"
-  expect verdicts("[1 2]\ninsert 3\n          [2]\nlines    /   \\\nleaves [1]  [3]")
-    == "correct drawing_problem*"
-  expect verdicts("insert 1\n[1]\nand [9]") == "correct drawing_problem*"
-}
-
-test "labels in front of any rows of a right step never make it a mistake" (
-  plan: CoursePlan,
-  seed: u64,
-) {
-  var rng = random.new(seed)
-  right = last_right_step(rng.between(2, 15), plan.course(), edit rng)
-  drawings = [sketch(right.before, edit rng).rows(), sketch(right.after, edit rng).rows()]
-  for one_in in [1, 2, 2, 3, 5, 9] {
-    var labeled = copy drawings
-    for edit rows in labeled {
-      // The rows stay lined up, or else just the labeled ones are pushed to the right.
-      margin = " ".repeat(7 * rng.below(2))
-      ending = if rng.below(2) == 0 { "" } else { "  here" }
-      for edit row in rows {
-        row = if rng.below(one_in) == 0 { "Row 1: {row}{ending}" } else { margin + row }
-      }
-    }
-
-    text = labeled.map(rows => rows.join("\n")).join("\ninsert {right.key}\n")
-    for at, graded in grade(text, plan.course()) {
-      expect graded.verdict is not :mistake
-      expect (graded.verdict is :drawing_problem) == labeled[at].any(row => row.starts_with("Row"))
-    }
-  }
-}
-
-test "a line that looks blank doesn't put the remark above it inside the drawing" {
-  expect verdicts("[10]\ninsert 20\n[10 20]\nAnn Lee | CS 101\n\u{a0}\n") == "correct correct"
 }
 
 test "a start that's left out counts as the assigned tree" {

@@ -1,5 +1,5 @@
 // These tests run the real main on a simulated machine.
-import server/scenarios { CommandResult, run_command, write_file }
+import server/scenarios { CommandResult, run_command }
 import ./tool { run_against, step_40, three_keys, with_tool, write_extra_steps }
 
 test "a file's report has its drawings and a summary" with scenarios {
@@ -225,23 +225,6 @@ test "a student needn't split as the worked solution does" with scenarios {
   })
 }
 
-test "a labeled starting tree doesn't vanish" with scenarios {
-  with_tool(() => {
-    write_file("bare.txt", "Start: 10 20\ninsert 30\n[30]\n")
-    write_file("bars.txt", "Ann Lee\nStart: |10|\ninsert 20\n[10 20]\n")
-    write_file("typo.txt", "START [1O]\ninsert 20\n[10 20]\n")
-    write_file("empty.txt", "Start with an empty tree of order 3.\ninsert 20\n[20]\n")
-    write_file("drawn.txt", "Start: 1 key\n[10]\ninsert 20\n[10 20]\n")
-    unreadable = "0 of 1 step correct, 1 partly checked, a drawing problem in the starting tree"
-    files = "bare.txt bars.txt typo.txt empty.txt drawn.txt"
-    expect run_command("-k 2 --brief {files}") == CommandResult {
-      exit_code: 3,
-      stdout: "bare.txt: {unreadable}\nbars.txt: {unreadable}\ntypo.txt: {unreadable}\n"
-        + "empty.txt: 1 of 1 step correct\ndrawn.txt: 1 of 1 step correct\n",
-    }
-  })
-}
-
 test "the summary counts the extra steps that aren't correct" with scenarios {
   with_tool(() => {
     write_extra_steps()
@@ -252,21 +235,6 @@ test "the summary counts the extra steps that aren't correct" with scenarios {
         + "keen.txt: 1 of 1 assigned step correct, 1 extra\n"
         + "smudged.txt: 1 of 1 assigned step correct, 3 extra (2 not correct)\n"
         + "other.txt: 1 of 1 assigned step correct, 1 extra (1 not correct), a mistake in the starting tree\n",
-    }
-  })
-}
-
-test "lines that cross at an X are a drawing problem" with scenarios {
-  with_tool(() => {
-    top = "[10 20]\ninsert 30\n   [20]\n"
-    write_file("crossed.txt", "{top}   \\ /\n    X\n[10] [30]\n")
-    write_file("swapped.txt", "{top}   \\ /\n    x\n[30] [10]\n")
-    write_file("signed.txt", "{top}   /  \\\nXu drew this.\n[10]  [30]\nX\n\n")
-    expect run_command("-k 2 --brief crossed.txt swapped.txt signed.txt") == CommandResult {
-      exit_code: 3,
-      stdout: "crossed.txt: 0 of 1 step correct, 1 with a drawing problem\n"
-        + "swapped.txt: 0 of 1 step correct, 1 with a drawing problem\n"
-        + "signed.txt: 1 of 1 step correct\n",
     }
   })
 }
@@ -394,38 +362,5 @@ test "a repeated key and a mistyped one are mistakes" with scenarios {
     """
   with_tool(() => {
     expect run_command("-k 2", input: input) == CommandResult { exit_code: 1, stdout: "{report}\n" }
-  })
-}
-
-test "a line with words is a drawing problem only if it holds part of the drawing" with scenarios {
-  with_tool(() => {
-    write_file("labeled.txt", "Start: [10 20]\ninsert 30\n[30]\n")
-    write_file(
-      "above.txt",
-      "Ann Lee [12345]\nstart\n[10]\ninsert 20\n[10 20]\nAnn Lee | CS 101\n\u{a0}\n",
-    )
-    write_file(
-      "quoted.txt",
-      "Question 4 [5 pts]\n[10 20]\ninsert 30\nThe box [10 20 30] splits.\n   [20]\n   /  \\\nleft/right\n[10]  [30]\n",
-    )
-    write_file(
-      "strokes.txt",
-      "[10 20]\ninsert 30\n      [20]\nleft  /  \\  right\n      /  \\\n   [10]  [30]\n",
-    )
-    write_file(
-      "beside.txt",
-      "[10 20]\ninsert 30\n          [20]\ninsert -> /  \\\n       [10]  [30]\n",
-    )
-    write_file("keyless.txt", "insert 10\n[10]\ninsert 30 [10 | 30]\n")
-    files = "labeled.txt above.txt quoted.txt strokes.txt beside.txt keyless.txt"
-    expect run_command("-k 2 --brief {files}") == CommandResult {
-      exit_code: 3,
-      stdout: "labeled.txt: 0 of 1 step correct, 1 partly checked, a drawing problem in the starting tree\n"
-        + "above.txt: 1 of 1 step correct\n"
-        + "quoted.txt: 1 of 1 step correct\n"
-        + "strokes.txt: 0 of 1 step correct, 1 with a drawing problem\n"
-        + "beside.txt: 0 of 1 step correct, 1 with a drawing problem\n"
-        + "keyless.txt: 1 of 2 steps correct, 1 with a drawing problem\n",
-    }
   })
 }

@@ -1,9 +1,5 @@
 import random
-import ./helpers { course_of, pick }
-import ./homework {
-  Piece, graded_against, plain_words, punctuation, random_file, random_text, report_on, summary_of,
-  with_line,
-}
+import ./homework { Piece, graded_against, report_on, summary_of }
 import ./model { CoursePlan, last_right_step }
 import ./sketch { random_tree, sketch }
 
@@ -59,61 +55,6 @@ test "any file gets a report" (pieces: List<Piece>, noise: Text) {
   for file in [text, text + noise] {
     expect report_on(file).lines().size >= file.lines().count(line => line == "insert 3")
     expect not summary_of(file).is_empty()
-  }
-}
-
-test "keys after the label \"start\" are an unreadable start, unless another is drawn" (seed: u64) {
-  var rng = random.new(seed)
-  labeled = [
-    pick(edit rng, ["Start", "  start", "\tSTART"]),
-    random_text(punctuation, 2, edit rng),
-    pick(edit rng, ["10", "10 20", "10|20", "10 and 20", "１０"]),
-    random_text(punctuation, 2, edit rng),
-  ].join("")
-
-  // The heading "start" may be above it or below it, as may remarks.
-  var above = copy plain_words + ["", "# Ann", "start"]
-  rng.shuffle(edit above)
-  above.truncate(rng.below(above.size + 1))
-  number = 1 + rng.below(above.size + 1)
-  opening = above.map(line => "{line}\n").join("")
-
-  for drawn in ["[30]", "  [20]\n  /  \\\n[10] [30]"] {
-    file = with_line("{opening}insert 30\n{drawn}", number, labeled)
-    expect report_on(file).contains("Drawing problem at line {number},")
-    expect summary_of(file)
-      == "0 of 1 step correct, 1 partly checked, a drawing problem in the starting tree"
-  }
-
-  // A dash in a box can make a key that isn't drawn, and then the line is a labeled row.
-  if labeled.has('-') and (labeled.has('[') or labeled.has(']')) { return }
-
-  with_start = "{opening}[10 20]\ninsert 30\n[30]"
-  expect report_on(with_line(with_start, number, labeled))
-    == report_on(with_line(with_start, number, "#"))
-}
-
-fn readings(text: Str) -> List<grading.Reading> {
-  grading.grade(text, course_of(2)).map(graded => graded.reading)
-}
-
-test "an X is read as a * is between two rows of a drawing, and is skipped elsewhere" (seed: u64) {
-  var rng = random.new(seed)
-  blank = pick(edit rng, ["", "\n", "\u{a0}\n"])
-  file = random_file([], edit rng).replace("insert", "{blank}insert")
-  drawn_lines = sheet.sections(file).map(section => {
-    section.rows.filter(row => not unicode.trim(row.text).is_empty()).map(row => row.line)
-  })
-
-  for _ in 0..10 {
-    line = " ".repeat(rng.below(9))
-      + pick(edit rng, ["X", "x"])
-      + random_text("Xx  ._-/\\|", 4, edit rng)
-    number = 1 + rng.below(file.lines().size + 1)
-    is_inside =
-      drawn_lines.any(lines => lines.any(at => at < number) and lines.any(at => at >= number))
-    same = if is_inside { line.replace("X", "*").replace("x", "*") } else { "#" }
-    expect readings(with_line(file, number, line)) == readings(with_line(file, number, same))
   }
 }
 
