@@ -1,3 +1,4 @@
+// Which verdict each step of a file gets, and which steps are offered a correct tree.
 import random
 import ./helpers { course_of, drawing_of, tree_of }
 import ./homework { verdicts }
@@ -6,10 +7,58 @@ import ./model { CoursePlan, right_steps, shuffled_keys }
 import ./reader_model { tree_shown }
 import ./sketch { sketch }
 
+type Levels = Int where 0 <= it <= 1200
+
+// How many gaps the routes to a file's flaws have in all, which is most of its memory if it's deep.
+fn route_steps(text: Str) -> Int {
+  grade(text, course_of(2))
+    .flat_map(graded => graded.mistakes)
+    .sum(mistake => if mistake is :flaw(flaw) { flaw.route.size } else { 0 })
+}
+
+// Right work
+
 test "a file starts from its first drawing, or from the empty tree" {
   expect verdicts("insert 1\n[1]\ninsert 2\n[1 2]") == "correct correct correct"
   expect verdicts("[1]\ninsert 2\n[1 2]") == "correct correct"
 }
+
+test "any run of allowed steps passes" (plan: CoursePlan, seed: u64) {
+  var text = "", rng = random.new(seed)
+  for right in right_steps(shuffled_keys(25, seed), plan.course(), edit rng) {
+    text.add("insert {right.key}\n{drawing_of(right.after)}\n")
+  }
+
+  expect grade(text, plan.course()).map(graded => graded.verdict)
+    == List.filled(26, Verdict.correct)
+}
+
+test "a student's own drawings pass, unless a smudge has made one unclear" (
+  plan: CoursePlan,
+  seed: u64,
+) {
+  var text = "", rng = random.new(seed), expected: List<Verdict> = [:correct]
+  for right in right_steps(shuffled_keys(14, seed), plan.course(), edit rng) {
+    var drawn = sketch(right.after, edit rng)
+    if rng.below(3) == 0 { drawn.smudge(edit rng) }
+    text.add("insert {right.key}\n{drawn.rows().join("\n")}\n")
+
+    is_after_unclear = expected.last() is some(:drawing_problem)
+    expected.push(
+      if tree_shown(drawn) is none {
+        :drawing_problem
+      } else if is_after_unclear {
+        :partly_checked
+      } else {
+        :correct
+      }
+    )
+  }
+
+  expect grade(text, plan.course()).map(graded => graded.verdict) == expected
+}
+
+// Faulty steps, and those after them
 
 test "a mistake isn't counted again in the next step" {
   expect verdicts("[1]\ninsert 2\n[2]\ninsert 3\n[2 3]") == "correct mistake* correct"
@@ -40,47 +89,14 @@ test "a step with no key can't pass, but the next one can" {
   expect verdicts("insert one\n[1]\ninsert 2\n[1 2]") == "correct drawing_problem correct"
 }
 
+// Unclear drawings
+
 test "a step whose lines cross is a drawing problem" {
   rows: List<Text> = each(
     [`[20]`, `\   \`, ` \___\______`, `      \     \`, `     [10]  [30]`],
     [` [ 20]`, ` \   /`, `  \ /`, `  / \`, ` /   \`, `[10] [30]`],
   )
   expect verdicts("[10 20]\ninsert 30\n{rows.join("\n")}") == "correct drawing_problem*"
-}
-
-// How many gaps the routes to a file's flaws have in all, which is most of its memory if it's deep.
-fn route_steps(text: Str) -> Int {
-  grade(text, course_of(2))
-    .flat_map(graded => graded.mistakes)
-    .sum(mistake => if mistake is :flaw(flaw) { flaw.route.size } else { 0 })
-}
-
-test "many mistakes at the foot of a long chain of boxes don't fill the memory" {
-  text = "[1]\n|\n".repeat(999) + "[{"1 ".repeat(1000)}]"
-  expect route_steps(text) <= 100 * text.size
-}
-
-type Levels = Int where 0 <= it <= 1200
-
-test "the memory for mistakes is in proportion to the file, however deep they are" (
-  levels: Levels,
-) {
-  many_keys = "[{"1 ".repeat(1000)}]"
-  many_boxes = "[{" ".repeat(2000)}]\n{"| ".repeat(1000)}\n{"[]".repeat(1000)}"
-  for foot in [many_keys, many_boxes] {
-    text = "[1]\n|\n".repeat(levels) + foot
-    expect route_steps(text) <= 100 * text.size
-  }
-}
-
-test "any run of allowed steps passes" (plan: CoursePlan, seed: u64) {
-  var text = "", rng = random.new(seed)
-  for right in right_steps(shuffled_keys(25, seed), plan.course(), edit rng) {
-    text.add("insert {right.key}\n{drawing_of(right.after)}\n")
-  }
-
-  expect grade(text, plan.course()).map(graded => graded.verdict)
-    == List.filled(26, Verdict.correct)
 }
 
 test "damaging the lines of a correct drawing never makes it a mistake" {
@@ -112,31 +128,6 @@ test "sliding a row of a correct drawing sideways never makes it a mistake" {
   expect verdict is :correct | :drawing_problem
 }
 
-test "a student's own drawings pass, unless a smudge has made one unclear" (
-  plan: CoursePlan,
-  seed: u64,
-) {
-  var text = "", rng = random.new(seed), expected: List<Verdict> = [:correct]
-  for right in right_steps(shuffled_keys(14, seed), plan.course(), edit rng) {
-    var drawn = sketch(right.after, edit rng)
-    if rng.below(3) == 0 { drawn.smudge(edit rng) }
-    text.add("insert {right.key}\n{drawn.rows().join("\n")}\n")
-
-    is_after_unclear = expected.last() is some(:drawing_problem)
-    expected.push(
-      if tree_shown(drawn) is none {
-        :drawing_problem
-      } else if is_after_unclear {
-        :partly_checked
-      } else {
-        :correct
-      }
-    )
-  }
-
-  expect grade(text, plan.course()).map(graded => graded.verdict) == expected
-}
-
 test "making some drawings of a right run unreadable never earns a mistake" (
   plan: CoursePlan,
   seed: u64,
@@ -163,6 +154,8 @@ test "making some drawings of a right run unreadable never earns a mistake" (
 
   expect grade(text, plan.course()).all(graded => graded.verdict is not :mistake)
 }
+
+// With an assignment
 
 test "a start that's left out counts as the assigned tree" {
   assigned = drawing.read(["[1]"])
@@ -194,5 +187,23 @@ test "after an unreadable start, the assigned tree can only make the first step 
     "insert 3\ninsert 2\n[1 2]",
   ] {
     expect grade("?\n{steps}", course_of(2), assigned) == grade("?\n{steps}", course_of(2))
+  }
+}
+
+// Memory
+
+test "many mistakes at the foot of a long chain of boxes don't fill the memory" {
+  text = "[1]\n|\n".repeat(999) + "[{"1 ".repeat(1000)}]"
+  expect route_steps(text) <= 100 * text.size
+}
+
+test "the memory for mistakes is in proportion to the file, however deep they are" (
+  levels: Levels,
+) {
+  many_keys = "[{"1 ".repeat(1000)}]"
+  many_boxes = "[{" ".repeat(2000)}]\n{"| ".repeat(1000)}\n{"[]".repeat(1000)}"
+  for foot in [many_keys, many_boxes] {
+    text = "[1]\n|\n".repeat(levels) + foot
+    expect route_steps(text) <= 100 * text.size
   }
 }

@@ -1,6 +1,8 @@
-// These tests run the real main on a simulated machine.
+// Whole reports, as the command prints them.
 import server/scenarios { CommandResult, run_command }
 import ./tool { run_against, step_40, three_keys, with_tool, write_extra_steps }
+
+// Each kind of fault
 
 test "a file's report has its drawings and a summary" with scenarios {
   with_tool(() => {
@@ -9,6 +11,134 @@ test "a file's report has its drawings and a summary" with scenarios {
     expect run_command("-k 2 good good").stdout == "== good ==\n{report}".repeat(2)
   })
 }
+
+test "a line that starts under a key, or crosses another, is marked as unclear" with scenarios {
+  input = """
+    [10 20]
+    insert 30
+       [20]
+       / |
+    [10] [30]
+    insert 40
+      [ 20 ]
+       \\ /
+       / \\
+    [10] [30 40]
+    """
+  report = """
+    Start (line 1): correct
+      1 | [10 20]
+
+    Step 1, insert 30 (line 2): drawing problem
+      3 |    [20]
+      4 |    / |
+        |      ?
+      5 | [10] [30]
+      Drawing problem at line 4, column 6: this line starts under a key, so it isn't clear which gap it belongs to.
+
+      A correct next tree:
+           [20]
+          /    \\
+        [10]  [30]
+      [10 20 30] splits, and 20 moves up.
+
+    Step 2, insert 40 (line 6): drawing problem
+       7 |   [ 20 ]
+       8 |    \\ /
+         |    ?
+       9 |    / \\
+      10 | [10] [30 40]
+      Drawing problem at line 8, column 4: this line seems to cross another one.
+
+    -: 0 of 2 steps correct, 2 with a drawing problem
+    """
+  with_tool(() => {
+    expect run_command("-k 2", input: input) == CommandResult { exit_code: 3, stdout: "{report}\n" }
+  })
+}
+
+test "keys out of order and leaves at different depths are marked" with scenarios {
+  input = """
+       [20]
+       /  \\
+    [30]  [10]
+    insert 40
+       [20]
+       /  \\
+    [10]  [40 30]
+    insert 50
+          [40]
+          /  \\
+       [20]  [50]
+       /  \\
+    [10]  [30]
+    """
+  report = """
+    Start (line 1): mistake
+      1 |    [20]
+      2 |    /  \\
+      3 | [30]  [10]
+        |  ^^    ^^
+      Mistake at line 3, column 2: 30 hangs to the left of 20, so it has to be smaller.
+      Mistake at line 3, column 8: 10 hangs to the right of 20, so it has to be greater.
+
+    Step 1, insert 40 (line 4): mistake
+      5 |    [20]
+      6 |    /  \\
+      7 | [10]  [40 30]
+        |           ^^
+      Mistake at line 7, column 11: 30 comes after 40, so it has to be greater.
+
+    Step 2, insert 50 (line 8): mistake
+       9 |       [40]
+      10 |       /  \\
+      11 |    [20]  [50]
+         |          ^^^^
+      12 |    /  \\
+      13 | [10]  [30]
+      Mistake at line 11, column 10: this leaf is at depth 1, but the leftmost leaf is at depth 2.
+
+    -: 0 of 2 steps correct, 2 with a mistake, a mistake in the starting tree
+    """
+  with_tool(() => {
+    expect run_command("-k 2", input: input) == CommandResult { exit_code: 1, stdout: "{report}\n" }
+  })
+}
+
+test "a repeated key and a mistyped one are mistakes" with scenarios {
+  input = """
+    [10]
+    insert 10
+    [10]
+    insert 20
+    [10 25]
+    """
+  report = """
+    Start (line 1): correct
+      1 | [10]
+
+    Step 1, insert 10 (line 2): mistake
+      3 | [10]
+      Mistake: 10 is in the tree already, so it can't be added.
+
+      A correct next tree:
+        [10]
+      No box splits.
+
+    Step 2, insert 20 (line 4): mistake
+      5 | [10 25]
+        |     ^^
+      Mistake: 20 was to be inserted, but it isn't here.
+      Mistake at line 5, column 5: 25 wasn't in the previous tree, and isn't the key to insert.
+
+    -: 0 of 2 steps correct, 2 with a mistake
+    """
+  with_tool(() => {
+    expect run_command("-k 2", input: input) == CommandResult { exit_code: 1, stdout: "{report}\n" }
+  })
+}
+
+// Steps after a drawing problem
 
 test "keys that are lost behind a smudge are a mistake" with scenarios {
   input = """
@@ -139,6 +269,8 @@ test "a step that's hidden in an unreadable drawing doesn't make its key a mista
   })
 }
 
+// With an assignment
+
 test "a file with no start is graded from the assigned tree" with scenarios {
   report = """
     Step 1, insert 30 (line 1): mistake
@@ -164,6 +296,33 @@ test "a file with no start is graded from the assigned tree" with scenarios {
   with_tool(() => {
     expect run_against(three_keys, "-k 2", "insert 30\n[10 20 30]\n" + step_40)
       == CommandResult { exit_code: 1, stdout: "{report}\n" }
+  })
+}
+
+test "a start that isn't the assigned one is a mistake" with scenarios {
+  report = """
+    Start (line 1): mistake
+      1 | [10 25]
+      Mistake: this isn't the assigned starting tree.
+
+    Step 1, insert 30 (line 2): correct
+      3 | [10 25 30]
+
+    -: 1 of 1 assigned step correct, a mistake in the starting tree
+    """
+  with_tool(() => {
+    expect run_against("[10 20]\ninsert 30\n", "-k 3", "[10 25]\ninsert 30\n[10 25 30]\n")
+      == CommandResult { exit_code: 1, stdout: "{report}\n" }
+  })
+}
+
+test "a student needn't split as the worked solution does" with scenarios {
+  with_tool(() => {
+    expect run_against(
+      "[10 20 30]\n" + step_40,
+      "-k 3 --brief",
+      "insert 40\n      [30]\n      /  \\\n[10 20]  [40]\n",
+    ) == CommandResult { stdout: "-: 1 of 1 assigned step correct\n" }
   })
 }
 
@@ -198,33 +357,6 @@ test "swapped, skipped and changed steps are listed above the summary" with scen
   })
 }
 
-test "a start that isn't the assigned one is a mistake" with scenarios {
-  report = """
-    Start (line 1): mistake
-      1 | [10 25]
-      Mistake: this isn't the assigned starting tree.
-
-    Step 1, insert 30 (line 2): correct
-      3 | [10 25 30]
-
-    -: 1 of 1 assigned step correct, a mistake in the starting tree
-    """
-  with_tool(() => {
-    expect run_against("[10 20]\ninsert 30\n", "-k 3", "[10 25]\ninsert 30\n[10 25 30]\n")
-      == CommandResult { exit_code: 1, stdout: "{report}\n" }
-  })
-}
-
-test "a student needn't split as the worked solution does" with scenarios {
-  with_tool(() => {
-    expect run_against(
-      "[10 20 30]\n" + step_40,
-      "-k 3 --brief",
-      "insert 40\n      [30]\n      /  \\\n[10 20]  [40]\n",
-    ) == CommandResult { stdout: "-: 1 of 1 assigned step correct\n" }
-  })
-}
-
 test "the summary counts the extra steps that aren't correct" with scenarios {
   with_tool(() => {
     write_extra_steps()
@@ -236,131 +368,5 @@ test "the summary counts the extra steps that aren't correct" with scenarios {
         + "smudged.txt: 1 of 1 assigned step correct, 3 extra (2 not correct)\n"
         + "other.txt: 1 of 1 assigned step correct, 1 extra (1 not correct), a mistake in the starting tree\n",
     }
-  })
-}
-
-test "a line that starts under a key, or crosses another, is marked as unclear" with scenarios {
-  input = """
-    [10 20]
-    insert 30
-       [20]
-       / |
-    [10] [30]
-    insert 40
-      [ 20 ]
-       \\ /
-       / \\
-    [10] [30 40]
-    """
-  report = """
-    Start (line 1): correct
-      1 | [10 20]
-
-    Step 1, insert 30 (line 2): drawing problem
-      3 |    [20]
-      4 |    / |
-        |      ?
-      5 | [10] [30]
-      Drawing problem at line 4, column 6: this line starts under a key, so it isn't clear which gap it belongs to.
-
-      A correct next tree:
-           [20]
-          /    \\
-        [10]  [30]
-      [10 20 30] splits, and 20 moves up.
-
-    Step 2, insert 40 (line 6): drawing problem
-       7 |   [ 20 ]
-       8 |    \\ /
-         |    ?
-       9 |    / \\
-      10 | [10] [30 40]
-      Drawing problem at line 8, column 4: this line seems to cross another one.
-
-    -: 0 of 2 steps correct, 2 with a drawing problem
-    """
-  with_tool(() => {
-    expect run_command("-k 2", input: input) == CommandResult { exit_code: 3, stdout: "{report}\n" }
-  })
-}
-
-test "keys out of order and leaves at different depths are marked" with scenarios {
-  input = """
-       [20]
-       /  \\
-    [30]  [10]
-    insert 40
-       [20]
-       /  \\
-    [10]  [40 30]
-    insert 50
-          [40]
-          /  \\
-       [20]  [50]
-       /  \\
-    [10]  [30]
-    """
-  report = """
-    Start (line 1): mistake
-      1 |    [20]
-      2 |    /  \\
-      3 | [30]  [10]
-        |  ^^    ^^
-      Mistake at line 3, column 2: 30 hangs to the left of 20, so it has to be smaller.
-      Mistake at line 3, column 8: 10 hangs to the right of 20, so it has to be greater.
-
-    Step 1, insert 40 (line 4): mistake
-      5 |    [20]
-      6 |    /  \\
-      7 | [10]  [40 30]
-        |           ^^
-      Mistake at line 7, column 11: 30 comes after 40, so it has to be greater.
-
-    Step 2, insert 50 (line 8): mistake
-       9 |       [40]
-      10 |       /  \\
-      11 |    [20]  [50]
-         |          ^^^^
-      12 |    /  \\
-      13 | [10]  [30]
-      Mistake at line 11, column 10: this leaf is at depth 1, but the leftmost leaf is at depth 2.
-
-    -: 0 of 2 steps correct, 2 with a mistake, a mistake in the starting tree
-    """
-  with_tool(() => {
-    expect run_command("-k 2", input: input) == CommandResult { exit_code: 1, stdout: "{report}\n" }
-  })
-}
-
-test "a repeated key and a mistyped one are mistakes" with scenarios {
-  input = """
-    [10]
-    insert 10
-    [10]
-    insert 20
-    [10 25]
-    """
-  report = """
-    Start (line 1): correct
-      1 | [10]
-
-    Step 1, insert 10 (line 2): mistake
-      3 | [10]
-      Mistake: 10 is in the tree already, so it can't be added.
-
-      A correct next tree:
-        [10]
-      No box splits.
-
-    Step 2, insert 20 (line 4): mistake
-      5 | [10 25]
-        |     ^^
-      Mistake: 20 was to be inserted, but it isn't here.
-      Mistake at line 5, column 5: 25 wasn't in the previous tree, and isn't the key to insert.
-
-    -: 0 of 2 steps correct, 2 with a mistake
-    """
-  with_tool(() => {
-    expect run_command("-k 2", input: input) == CommandResult { exit_code: 1, stdout: "{report}\n" }
   })
 }

@@ -1,7 +1,16 @@
+// The words and marks of a report. gradebook.tests has the tests of its row in a gradebook.
 import random
 import ./homework { Piece, graded_against, report_on, summary_of }
 import ./model { CoursePlan, last_right_step }
 import ./sketch { random_tree, sketch }
+
+// The lines that end the report on `text`.
+fn compared(text: Str, set: Str) -> List<Text> {
+  (results, counted) = graded_against(set, text)
+  (unmatched(results, counted) + summary(results, counted)).lines().map(line => copy line)
+}
+
+// Annotated drawings
 
 test "a mistake is marked, and corrected" {
   expect report_on("[1 2]\ninsert 3\n[1 2 3]").lines() == [
@@ -42,22 +51,6 @@ test "control characters and wide ones aren't echoed" {
   expect report_on("\t\u{1b}木").lines()[1..3] == ["  1 | →\u{fffd}\u{fffd}", "    | ???"]
 }
 
-test "the summary counts each kind of step" {
-  expect summary_of("insert 1\n[1]") == "1 of 1 step correct"
-  expect summary_of("insert 1\n[]\ninsert 3\n[\ninsert 4\n[3 4]")
-    == "0 of 3 steps correct, 1 with a mistake, 1 with a drawing problem, 1 partly checked"
-  expect summary_of("[2 1]")
-    == "no steps, since no heading says \"insert KEY\", a mistake in the starting tree"
-}
-
-test "any file gets a report" (pieces: List<Piece>, noise: Text) {
-  text = pieces.map(piece => piece.text).join("")
-  for file in [text, text + noise] {
-    expect report_on(file).lines().size >= file.lines().count(line => line == "insert 3")
-    expect not summary_of(file).is_empty()
-  }
-}
-
 test "the tree that's printed for a faulty step passes when it's copied in" (
   plan: CoursePlan,
   seed: u64,
@@ -76,10 +69,22 @@ test "the tree that's printed for a faulty step passes when it's copied in" (
   }
 }
 
-// The lines that end the report on `text`.
-fn compared(text: Str, set: Str) -> List<Text> {
-  (results, counted) = graded_against(set, text)
-  (unmatched(results, counted) + summary(results, counted)).lines().map(line => copy line)
+test "any file gets a report" (pieces: List<Piece>, noise: Text) {
+  text = pieces.map(piece => piece.text).join("")
+  for file in [text, text + noise] {
+    expect report_on(file).lines().size >= file.lines().count(line => line == "insert 3")
+    expect not summary_of(file).is_empty()
+  }
+}
+
+// The summary
+
+test "the summary counts each kind of step" {
+  expect summary_of("insert 1\n[1]") == "1 of 1 step correct"
+  expect summary_of("insert 1\n[]\ninsert 3\n[\ninsert 4\n[3 4]")
+    == "0 of 3 steps correct, 1 with a mistake, 1 with a drawing problem, 1 partly checked"
+  expect summary_of("[2 1]")
+    == "no steps, since no heading says \"insert KEY\", a mistake in the starting tree"
 }
 
 test "unmatched keys are listed, and only matched steps count under their verdicts" {
