@@ -104,8 +104,7 @@ fn grade_sections(sections: [Section], course: Course, assigned: Drawing?) -> Li
   results
 }
 
-// With an assignment, a start that's left out counts as the assigned one, and any other has to be
-// it.
+// A start that's left out counts as the assigned one, and a different one is a mistake.
 fn grade_start(section: Section, course: Course, assigned: Drawing?) -> Graded {
   reading: Reading = if section.rows.is_empty() and assigned is some(start) {
     :clear(start)
@@ -133,8 +132,7 @@ fn grade_step(section: Section, earlier: [Graded], course: Course, assigned: Dra
     if from_start.verdict is :correct { return from_start }
   }
 
-  // Only a readable drawing needs these, so a long run of unreadable ones is gone through just
-  // once.
+  // Only a readable drawing needs these, so a run of unreadable ones is searched just once.
   due: List<Int> = if reading is :clear(_) { due_keys(earlier) } else { [] }
   judge(section, reading, before, due, course)
 }

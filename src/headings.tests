@@ -143,13 +143,13 @@ test "no row of a drawing is lost, whatever is written beside it" (seed: u64) {
   plain = ["insert 7", "<- Insert: 7", "insert here", "start", "root", "Step #1: insert 7."]
   in_parentheses = ["(insert 7)", "insert(7)", "(Insert 7.)", "(start)"]
   for at, drawn in rows {
-    on_the_right = (plain[..] + in_parentheses).map(remark => "{drawn}  {remark}")
-    on_the_left = in_parentheses.map(remark => "{remark}  {drawn}")
+    on_the_right = (plain[..] + in_parentheses).map(words => "{drawn}  {words}")
+    on_the_left = in_parentheses.map(words => "{words}  {drawn}")
     for line in on_the_right + on_the_left {
-      var remarked = copy rows
-      remarked[at] = line
-      results = grade(remarked.join("\n"), course_of(2))
-      expect results.map(graded => graded.section.rows.map(row => row.text)) == [remarked]
+      var worded = copy rows
+      worded[at] = line
+      results = grade(worded.join("\n"), course_of(2))
+      expect results.map(graded => graded.section.rows.map(row => row.text)) == [worded]
       expect results[0].verdict is :drawing_problem
     }
   }
@@ -164,11 +164,11 @@ test "words on one side of any row of a right step never make it a mistake" (
   start = "{drawing_of(right.before)}\ninsert {right.key}\n"
   rows = sketch(right.after, edit rng).rows()
   for at, row in rows {
-    for remark in ["insert", "insert 7.", "Insert here ->", "(insert 7)", "Step #1: insert 7"] {
-      for line in ["{row}  {remark}", "{remark}  {row}"] {
-        var remarked = copy rows
-        remarked[at] = line
-        expect grade(start + remarked.join("\n"), plan.course())
+    for words in ["insert", "insert 7.", "Insert here ->", "(insert 7)", "Step #1: insert 7"] {
+      for line in ["{row}  {words}", "{words}  {row}"] {
+        var worded = copy rows
+        worded[at] = line
+        expect grade(start + worded.join("\n"), plan.course())
           .all(graded => graded.verdict is not :mistake)
       }
     }

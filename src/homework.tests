@@ -16,17 +16,18 @@ pub fn verdicts(text: Str, assigned: Drawing? = none) -> Text {
     .join(" ")
 }
 
-pub fn report_on(text: Str) -> Text { annotated(grading.grade(text, course_of(2)), course_of(2)) }
+pub fn report_on(text: Str) -> Text { annotated(grade(text, course_of(2)), course_of(2)) }
 
-pub fn summary_of(text: Str) -> Text { summary(grading.grade(text, course_of(2))) }
+pub fn summary_of(text: Str) -> Text { summary(grade(text, course_of(2))) }
 
 // `set` is the assignment. Boxes are large, so that nothing has to split.
 pub fn graded_against(set: Str, text: Str) -> (List<Graded>, Tally) {
   assigned = assignment.read(set, course_of(9))
-  results = grading.grade(text, course_of(9), assigned.start)
+  results = grade(text, course_of(9), assigned.start)
   (results, tally.of(results, assigned))
 }
 
+// What a generated scribble is made of.
 pub table Piece | text: Str {
   box           | "[1 2]"
   small_box     | "[3]"

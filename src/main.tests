@@ -2,7 +2,7 @@
 import server/scenarios { CommandResult, run_command }
 import ./tool { run_against, step_40, three_keys, with_tool, write_extra_steps }
 
-// Each kind of fault
+// Right work, and each kind of fault
 
 test "a file's report has its drawings and a summary" with scenarios {
   with_tool(() => {

@@ -87,7 +87,8 @@ fn is_drawn(line: Line, around: Surroundings) -> Bool {
     :comment | :step_heading(_) | :start_heading => false
     :blank => line.number < around.last_row
 
-    // page.read judges odd spaces: it accepts a no-break space, and no other.
+    // Odd spaces are kept even at the end, for page.read to judge, as it accepts only the no-break
+    // space. But they can't be seen, so they're never one of the drawing's edges.
     :row | :odd_spaces => true
     :prose => match around.edges {
       // A row of strokes has part of the drawing above it and below it, unlike "Ann Lee | CS 101".

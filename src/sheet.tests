@@ -1,3 +1,6 @@
+// Sections, line numbers and comments. The other kinds of line are tested in headings.tests,
+// remarks.tests and prose.tests.
+
 test "a file is divided at its headings, and rows keep their line numbers" {
   expect sections("# Ann\nStart:\n [1]\n\ninsert 2\r\n\r\n [1 2]  # easy\r\n# aside\n\n |\n\n") == [
     Section { heading: :start, line: 2, rows: [SourceRow { line: 3, text: " [1]" }] },

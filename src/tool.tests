@@ -9,6 +9,7 @@ pub const step_30 = "insert 30\n   [20]\n   /  \\\n[10]  [30]\n"
 pub const step_40 = "insert 40\n   [20]\n   /  \\\n[10]  [30 40]\n"
 pub const step_50 = "insert 50\n   __[20 40]_\n  /     |    \\\n[10]  [30]  [50]\n"
 
+// The machine has three files: good is correct, wrong has a mistake, and messy is unreadable.
 pub fn with_tool(scene: fn()) {
   scenarios.run(
     main.main,
