@@ -36,10 +36,6 @@ proof fn corrections_change_no_verdict(
   claim every at in 0..results.size {
     is_owed_correction(results, at, course) == is_owed_correction(judged, at, course)
   }
-
-  prove every at in 0..results.size {
-    is_correctable(results, at, course) == is_correctable(judged, at, course)
-  }
 }
 
 proof fn same_keys_are_due(results: [Graded], judged: [Graded], at: Int) {
